@@ -1,0 +1,246 @@
+// The variables that contracts speak of, and the cases that they give rise to. A case gives every
+// variable one value. The cases are numbered, so that a contract can be a table with a row for
+// each.
+
+// A contract takes a byte for each case, so without a limit one wide range could fill the memory.
+pub const default_max_cases = 100_000_000
+
+// These have a meaning in conditions, so nothing can be named after them.
+const keywords: List<Text> = ["and", "or", "not", "implies", "in", "true", "false"]
+
+internal const name_bytes = ascii_set_where(c => c is 'a'..='z' | 'A'..='Z' | '0'..='9' | '_')
+
+pub type Value = flag(Bool) | number(Int) | word(Text)
+
+Value is Shown {
+  fn text(self) -> Text {
+    match self {
+      :flag(is_set) => "{is_set}"
+      :number(number) => "{number}"
+      :word(word) => word
+    }
+  }
+}
+
+// The values that a variable can have. A range includes both of its ends.
+pub type Domain = flag | range(Int, Int) | numbers(List<Int>) | words(List<Text>)
+
+pub data Variable { name: Text, domain: Domain }
+
+pub fn Variable.flag(name: Str) -> Variable { Variable { name, domain: :flag } }
+
+pub fn Variable.range(name: Str, low: Int, high: Int) -> Variable {
+  Variable { name, domain: :range(low, high) }
+}
+
+pub fn Variable.numbers(name: Str, numbers: [Int]) -> Variable {
+  Variable { name, domain: :numbers(copy numbers) }
+}
+
+pub fn Variable.words(name: Str, words: [Str]) -> Variable {
+  Variable { name, domain: :words(words.map(word => copy word)) }
+}
+
+// This is an i128 because a range can have more values than an Int can count.
+fn Domain.size(self) -> i128 {
+  match self {
+    :flag => 2
+    :range(low, high) => max(i128(high) - low + 1, 0)
+    :numbers(numbers) => numbers.size
+    :words(words) => words.size
+  }
+}
+
+internal fn Domain.value_at(self, position: Size) -> Value {
+  require position < @size()
+
+  match self {
+    :flag => :flag(position == 1)
+    :range(low, _) => :number(low + position)
+    :numbers(numbers) => :number(numbers[position])
+    :words(words) => :word(words[position])
+  }
+}
+
+// Says whether a value is one of these. Only claims use it.
+pub spec fn Domain.has(self, value: Value) -> Bool {
+  match self {
+    :flag => value is :flag(_)
+    :range(low, high) => value is :number(number) and low <= number <= high
+    :numbers(numbers) => value is :number(number) and numbers.has(number)
+    :words(words) => value is :word(word) and words.has(word)
+  }
+}
+
+// A variable's part in the numbering of cases. Adding `stride` to a case's number moves this
+// variable to its next value, as adding 100 does to a decimal number's third digit.
+internal data Axis { name: Text, domain: Domain, size: Size, stride: Size }
+  where size >= 1 and stride >= 1 and size == domain.size()
+
+// Returns which of its values this variable has in a case.
+internal fn Axis.position_in(self, case: Size) -> Size { case / @stride % @size }
+
+fn Axis.position_of(self, value: Value) -> Size? {
+  claim (result is not none) == @domain.has(value)
+  claim if result is some(position) { position < @size and @domain.value_at(position) == value }
+
+  match (@domain, value) {
+    (:flag, :flag(is_set)) => if is_set { 1 } else { 0 }
+    (:range(low, high), :number(number)) if low <= number <= high => number - low
+    (:numbers(numbers), :number(number)) => numbers.find(number)
+    (:words(words), :word(word)) => words.find(word)
+    else => none
+  }
+}
+
+pub type SpaceError =
+  | bad_name(Text)
+  | repeated_name(Text)
+  | no_values(Text)
+  | repeated_value(Text)
+  | too_many_cases(Size)
+
+SpaceError is Shown {
+  fn text(self) -> Text {
+    match self {
+      :bad_name(name) => "'{name}' can't be written as a name in a condition"
+      :repeated_name(name) => "'{name}' names a variable, and another variable or a word too"
+      :no_values(name) => "'{name}' has no values"
+      :repeated_value(name) => "'{name}' lists a value twice"
+      :too_many_cases(limit) => "the variables have more than {limit} combinations (max_cases)"
+    }
+  }
+}
+
+// All the variables of one system.
+pub type Space { internal readonly axes: List<Axis>, pub readonly case_count: Size }
+  claim every at in 0..=@axes.size {
+    stride_at(@axes, @case_count, at)
+      == if at == 0 { 1 } else { @axes[at - 1].stride * @axes[at - 1].size }
+  }
+
+Space is Equal
+
+spec fn stride_at(axes: [Axis], case_count: Int, at: Int) -> Int {
+  if 0 <= at < axes.size { axes[at].stride } else { case_count }
+}
+
+pub fn Space.new(variables: [Variable], max_cases: Size = default_max_cases) -> Space
+    fails SpaceError {
+  claim if succeeds {
+    result.axes.size == variables.size and every at, variable in variables {
+      result.axes[at].name == variable.name and result.axes[at].domain == variable.domain
+    }
+  }
+
+  check_variables(variables)
+
+  var axes = List<Axis>(), case_count: Size = 1
+  for variable in variables {
+    size = variable.domain.size()
+    if size == 0 { fail SpaceError.no_values(variable.name) }
+    if size > max_cases / case_count { fail SpaceError.too_many_cases(max_cases) }
+    axes.push(Axis {
+      name: variable.name,
+      domain: variable.domain,
+      size: Size(size),
+      stride: case_count,
+    })
+
+    case_count *= Size(size)
+  }
+
+  Space { axes, case_count }
+}
+
+// Refuses whatever would make a condition unwritable, or give it two meanings.
+fn check_variables(variables: [Variable]) {
+  var names = Set<Text>()
+  for variable in variables {
+    check_name(variable.name)
+    if names.has(variable.name) { fail SpaceError.repeated_name(variable.name) }
+    names.add(variable.name)
+  }
+
+  for variable in variables {
+    match variable.domain {
+      :flag | :range(_, _) => {}
+      :numbers(numbers) => {
+        if Set.of(numbers).size < numbers.size { fail SpaceError.repeated_value(variable.name) }
+      }
+      :words(words) => {
+        if Set.of(words).size < words.size { fail SpaceError.repeated_value(variable.name) }
+        for word in words {
+          check_name(word)
+          if names.has(word) { fail SpaceError.repeated_name(word) }
+        }
+      }
+    }
+  }
+}
+
+fn check_name(name: Str) {
+  is_name = name.get(0) is some(first)
+    and not first.is_digit()
+    and name.bytes.all(byte => name_bytes.has(byte))
+  if not is_name or keywords.has(name) { fail SpaceError.bad_name(name) }
+}
+
+// One value for each variable of a Space.
+pub type Case { internal readonly space: Space, internal readonly number: Size }
+  where number < space.case_count
+
+Case is Equal
+
+Case is Shown {
+  fn text(self) -> Text {
+    @space.axes.map(axis => "{axis.name} = {axis.value_in(@number)}").join(", ")
+  }
+}
+
+internal fn Axis.value_in(self, case: Size) -> Value { @domain.value_at(@position_in(case)) }
+
+internal fn Space.case_at(self, number: Size) -> Case {
+  require number < @case_count
+
+  Case { space: self, number }
+}
+
+// Returns the case with these values, which are in the order of the variables. Returns none unless
+// there's one for each variable, and it's a value that the variable can have.
+pub fn Space.case_of(self, values: [Value]) -> Case? {
+  claim (result is not none)
+    == (values.size == @axes.size and every at, axis in @axes { axis.domain.has(values[at]) })
+  claim if result is some(case) { case.space == self and case.values() == values }
+
+  if values.size != @axes.size { return none }
+  var number: Size = 0
+  for at, axis in reverse @axes {
+    invariant every later in at..@axes.size { @axes[later].domain.has(values[later]) }
+    invariant every case: Size {
+      if case / stride_at(@axes, @case_count, at) == number {
+        every later in at..@axes.size { @axes[later].value_in(case) == values[later] }
+      }
+    }
+
+    position = try axis.position_of(values[at])
+    prove every case: Size {
+      if case / axis.stride == number * axis.size + position {
+        axis.position_in(case) == position and case / (axis.stride * axis.size) == number
+      }
+    }
+
+    number = number * axis.size + position
+  }
+
+  @case_at(number)
+}
+
+// Returns each variable's value, in the order of the variables.
+pub fn Case.values(self) -> List<Value> { @space.axes.map(axis => axis.value_in(@number)) }
+
+// Returns one variable's value, or none if no variable has that name.
+pub fn Case.get(self, name: Str) -> Value? {
+  axis = try @space.axes.first_where(axis => axis.name == name)
+  axis.value_in(@number)
+}
