@@ -1,0 +1,205 @@
+// Reads a condition from text. From the loosest binding to the tightest, its operators are
+// `implies`, `or`, `and`, `not`, and the comparisons.
+
+import scan
+import ./conditions { Choice, Condition }
+import ./spaces { Axis, Space, name_bytes }
+
+// Says what's wrong with the text of a condition, and where. Lines and columns count from 1.
+pub data InvalidCondition { condition: Text, problem: Text, line: Int, column: Int }
+
+InvalidCondition is Shown {
+  fn text(self) -> Text {
+    "{@problem}, at line {@line}, column {@column} of '{@condition}'"
+  }
+}
+
+// A piece of the text, with the offset where it starts.
+data Operand { start: Size, meaning: Meaning }
+type Meaning = truth(Condition) | word(List<Possibility>)
+
+// A word that an operand can be, and when it is.
+data Possibility { word: Text, when: Condition }
+
+type Parser { input: scan.Scanner, axes: [Axis] }
+
+internal fn parse(space: Space, text: Str) -> Condition fails InvalidCondition {
+  var parser = Parser { input: scan.new(text), axes: space.axes }
+  whole = parser.implication() catch TooDeep(_) {
+    fail parser.error(parser.token_start(), "the parentheses are nested too deeply")
+  }
+
+  if parser.input.skip_to_token() is not none {
+    fail parser.error(parser.token_start(), "expected an operator or the end")
+  }
+
+  parser.as_condition(whole)
+}
+
+// `a implies b implies c` means `a implies (b implies c)`, which is `not a or not b or c`.
+fn Parser.implication(edit self) -> Operand {
+  max_depth 200  // Without a limit, deep parentheses would overflow the stack.
+
+  start = @token_start()
+  var last = @disjunction(), parts = List<Condition>()
+  while @eat_keyword("implies") {
+    parts.push(:negation(@as_condition(last)))
+    last = @disjunction()
+  }
+
+  if parts.is_empty() { return last }
+  parts.push(@as_condition(last))
+  Operand { start, meaning: :truth(:any_of(parts)) }
+}
+
+fn Parser.disjunction(edit self) -> Operand {
+  first = @conjunction()
+  if not @eat_keyword("or") { return first }
+  var parts: List<Condition> = [@as_condition(first)]
+  loop {
+    next = @conjunction()
+    parts.push(@as_condition(next))
+    if not @eat_keyword("or") {
+      return Operand { start: first.start, meaning: :truth(:any_of(parts)) }
+    }
+  }
+}
+
+fn Parser.conjunction(edit self) -> Operand {
+  first = @negation()
+  if not @eat_keyword("and") { return first }
+  var parts: List<Condition> = [@as_condition(first)]
+  loop {
+    next = @negation()
+    parts.push(@as_condition(next))
+    if not @eat_keyword("and") {
+      return Operand { start: first.start, meaning: :truth(:all_of(parts)) }
+    }
+  }
+}
+
+fn Parser.negation(edit self) -> Operand {
+  start = @token_start()
+  if not @eat_keyword("not") { return @comparison() }
+  var is_negated = true
+  while @eat_keyword("not") { is_negated = not is_negated }
+  operand = @comparison()
+  inner = @as_condition(operand)
+  Operand { start, meaning: :truth(if is_negated { :negation(inner) } else { inner }) }
+}
+
+fn Parser.comparison(edit self) -> Operand {
+  left = @atom()
+  var condition: Condition = :constant(true)
+  if @eat_keyword("in") {
+    condition = @membership(left)
+  } else if @input.eat_token("==") {
+    right = @atom()
+    condition = @equality(left, right)
+  } else if @input.eat_token("!=") {
+    right = @atom()
+    condition = :negation(@equality(left, right))
+  } else {
+    return left
+  }
+
+  Operand { start: left.start, meaning: :truth(condition) }
+}
+
+// Reads the `[a, b]` of `x in [a, b]`.
+fn Parser.membership(edit self, subject: Operand) -> Condition {
+  // Each member gets a copy of the subject, so nested conditions here could grow exponentially.
+  if subject.meaning is :truth(_) {
+    fail @error(subject.start, "a condition can't come before 'in'")
+  }
+
+  @expect_token("[")
+  var options = List<Condition>()
+  while not @input.eat_token("]") {
+    if not options.is_empty() and not @input.eat_token(",") {
+      fail @error(@token_start(), "expected ',' or ']'")
+    }
+
+    member = @atom()
+    options.push(@equality(subject, member))
+  }
+
+  :any_of(options)
+}
+
+fn Parser.equality(self, left: Operand, right: Operand) -> Condition {
+  match (left.meaning, right.meaning) {
+    (:truth(a), :truth(b)) => :same(a, b)
+    (:word(a), :word(b)) => {
+      matches = matching_words(a, b)
+
+      // A word of some other variable is almost surely a slip, and would silently never match.
+      if matches.is_empty() {
+        fail @error(right.start, "the two sides have no word in common")
+      }
+
+      :any_of(matches)
+    }
+    else => fail @error(right.start, "the two sides are different kinds of value")
+  }
+}
+
+// Returns a condition for each word that both sides can be, which holds when they both are.
+fn matching_words(left: [Possibility], right: [Possibility]) -> List<Condition> {
+  left.filter_map(a => {
+    b = try right.first_where(b => b.word == a.word)
+    Condition.all_of([a.when, b.when])
+  })
+}
+
+fn Parser.atom(edit self) -> Operand {
+  start = @token_start()
+  if @input.eat_token("(") {
+    inner = @implication()
+    @expect_token(")")
+    return Operand { start, meaning: inner.meaning }
+  }
+
+  name = @input.eat_word(name_bytes)
+  if name.is_empty() { fail @error(start, "expected a variable or a value") }
+  meaning = meaning_of(@axes, name) else fail @error(start, "'{name}' isn't a variable or a value")
+  Operand { start, meaning }
+}
+
+fn meaning_of(axes: [Axis], name: Str) -> Meaning? {
+  if name == "true" or name == "false" { return :truth(:constant(name == "true")) }
+  if axes.any(axis => axis.domain is :words(words) and words.has(name)) {
+    return :word([Possibility { word: name, when: :constant(true) }])
+  }
+
+  variable = try axes.find_where(axis => axis.name == name)
+  match axes[variable].domain {
+    :flag => :truth(:has_value(Choice { variable, position: 1 }))
+    :words(words) => :word(List.filled_by(words.size, position => {
+      Possibility { word: words[position], when: :has_value(Choice { variable, position }) }
+    }))
+    :range(_, _) | :numbers(_) => none
+  }
+}
+
+fn Parser.as_condition(self, operand: Operand) -> Condition {
+  :truth(condition) = operand.meaning else fail @error(operand.start, "expected a condition")
+  condition
+}
+
+fn Parser.token_start(self) -> Size {
+  var ahead = copy @input
+  _ = ahead.skip_to_token()
+  ahead.offset()
+}
+
+fn Parser.eat_keyword(edit self, keyword: Str) -> Bool { @input.eat_keyword(keyword, name_bytes) }
+
+fn Parser.expect_token(edit self, token: Str) {
+  if not @input.eat_token(token) { fail @error(@token_start(), "expected '{token}'") }
+}
+
+fn Parser.error(self, offset: Size, problem: Str) -> InvalidCondition {
+  position = scan.position(@input.text, offset)
+  InvalidCondition { condition: @input.text, problem, line: position.line, column: position.column }
+}

@@ -1,0 +1,86 @@
+import ./spaces { Value, Variable }
+
+fn plant() -> Space {
+  Space([
+    Variable.flag("a"),
+    Variable.flag("b"),
+    Variable.flag("note"),
+    Variable.words("mode", ["idle", "run", "stop"]),
+    Variable.words("next", ["stop", "run", "park"]),
+  ])
+}
+
+// One case of the plant, as plain values.
+data Row { a: Bool, b: Bool, note: Bool, mode: Text, next: Text }
+
+fn row_of(values: [Value]) -> Row {
+  [:flag(a), :flag(b), :flag(note), :word(mode), :word(next)] = values else panic("not the plant")
+  Row { a, b, note, mode, next }
+}
+
+// Says whether a condition agrees with the same one in Stet, in every case.
+fn means(text: Str, expected: fn(Row) -> Bool) -> Bool {
+  space = plant()
+  condition = parse(space, text)
+  for case in 0..space.case_count {
+    if condition.holds(space.axes, case) != expected(row_of(space.case_at(case).values())) {
+      return false
+    }
+  }
+
+  true
+}
+
+// Returns the column and the problem of a condition that's refused.
+fn refusal(text: Str) -> Text {
+  space = plant()
+  _ = parse(space, text) catch e { return "{e.column}: {e.problem}" }
+  "accepted"
+}
+
+test "logic binds from not, the tightest, to implies" {
+  expect means("true", _ => true) and means("false", _ => false)
+  expect means("not a and b", r => (not r.a) and r.b)
+  expect means("a or b and note", r => r.a or (r.b and r.note))
+  expect means("(a or b) and note", r => (r.a or r.b) and r.note)
+  expect means("a or b implies note", r => not (r.a or r.b) or r.note)
+  expect means("a implies b implies note", r => not r.a or (not r.b or r.note))
+  expect means("not not a", r => r.a) and means("not not not a", r => not r.a)
+  expect means("not mode == run", r => r.mode != "run")
+  expect means(" a\n  and\tb ", r => r.a and r.b)
+}
+
+test "words are compared by their spelling, and not by their place in a list" {
+  expect means("mode == run", r => r.mode == "run")
+  expect means("stop != mode", r => r.mode != "stop")
+  expect means("mode == next", r => r.mode == r.next)
+  expect means("mode in [idle, next]", r => r.mode == "idle" or r.mode == r.next)
+  expect means("mode in []", _ => false)
+}
+
+test "conditions can be compared" {
+  expect means("a == (mode == run)", r => r.a == (r.mode == "run"))
+  expect means("a != b", r => r.a != r.b)
+  expect means("a == false", r => not r.a)
+}
+
+test "a mistake is refused, with its place" {
+  expect refusal("") == "1: expected a variable or a value"
+  expect refusal("a and") == "6: expected a variable or a value"
+  expect refusal("mode == rnu") == "9: 'rnu' isn't a variable or a value"
+  expect refusal("mode == park") == "9: the two sides have no word in common"
+  expect refusal("mode == a") == "9: the two sides are different kinds of value"
+  expect refusal("a and mode") == "7: expected a condition"
+  expect refusal(" mode") == "2: expected a condition"
+  expect refusal("mode = run") == "6: expected an operator or the end"
+  expect refusal("(a or b") == "8: expected ')'"
+  expect refusal("mode in [idle run]") == "15: expected ',' or ']'"
+  expect refusal("a in [b]") == "1: a condition can't come before 'in'"
+}
+
+test "a long condition is read, and a deep one is refused" {
+  expect means("a" + " and a or a implies a".repeat(2000), _ => true)
+  expect means("not ".repeat(100_001) + "a", r => not r.a)
+  expect means("(not ".repeat(199) + "a" + ")".repeat(199), r => not r.a)
+  expect refusal("(".repeat(100_000)) == "201: the parentheses are nested too deeply"
+}
