@@ -1,8 +1,8 @@
 // Reads a condition from text. From the loosest binding to the tightest, its operators are
-// `implies`, `or`, `and`, `not`, and the comparisons.
+// `implies`, `or`, `and`, `not`, the comparisons, `+` and `-`, `*`, and a minus sign.
 
 import scan
-import ./conditions { Choice, Condition }
+import ./conditions { Choice, Condition, Quantity, Relation }
 import ./spaces { Axis, Space, name_bytes }
 
 // Says what's wrong with the text of a condition, and where. Lines and columns count from 1.
@@ -16,7 +16,7 @@ InvalidCondition is Shown {
 
 // A piece of the text, with the offset where it starts.
 data Operand { start: Size, meaning: Meaning }
-type Meaning = truth(Condition) | word(List<Possibility>)
+type Meaning = truth(Condition) | number(Quantity) | word(List<Possibility>)
 
 // A word that an operand can be, and when it is.
 data Possibility { word: Text, when: Condition }
@@ -88,22 +88,31 @@ fn Parser.negation(edit self) -> Operand {
   Operand { start, meaning: :truth(if is_negated { :negation(inner) } else { inner }) }
 }
 
+// Comparisons chain, so `a <= b < c` means `a <= b and b < c`.
 fn Parser.comparison(edit self) -> Operand {
-  left = @atom()
-  var condition: Condition = :constant(true)
-  if @eat_keyword("in") {
-    condition = @membership(left)
-  } else if @input.eat_token("==") {
-    right = @atom()
-    condition = @equality(left, right)
-  } else if @input.eat_token("!=") {
-    right = @atom()
-    condition = :negation(@equality(left, right))
-  } else {
-    return left
+  var left = @sum(), links = List<Condition>()
+  start = left.start
+  if @eat_keyword("in") { return Operand { start, meaning: :truth(@membership(left)) } }
+  while @eat_relation() is some(relation) {
+    // Languages disagree on what `a == b == c` means for conditions.
+    if not links.is_empty() and left.meaning is :truth(_) {
+      fail @error(left.start, "comparisons of conditions don't chain")
+    }
+
+    right = @sum()
+    links.push(@relate(left, relation, right))
+    left = right
   }
 
-  Operand { start: left.start, meaning: :truth(condition) }
+  if links.is_empty() { left } else { Operand { start, meaning: :truth(:all_of(links)) } }
+}
+
+fn Parser.eat_relation(edit self) -> Relation? {
+  for relation in Relation.all {
+    if @input.eat_token(relation.symbol) { return relation }
+  }
+
+  none
 }
 
 // Reads the `[a, b]` of `x in [a, b]`.
@@ -120,11 +129,20 @@ fn Parser.membership(edit self, subject: Operand) -> Condition {
       fail @error(@token_start(), "expected ',' or ']'")
     }
 
-    member = @atom()
-    options.push(@equality(subject, member))
+    member = @sum()
+    options.push(@relate(subject, :equal, member))
   }
 
   :any_of(options)
+}
+
+fn Parser.relate(self, left: Operand, relation: Relation, right: Operand) -> Condition {
+  if left.meaning is not :number(_) {
+    if relation == :equal { return @equality(left, right) }
+    if relation == :unequal { return :negation(@equality(left, right)) }
+  }
+
+  :compare(@as_bounded_quantity(left), relation, @as_bounded_quantity(right))
 }
 
 fn Parser.equality(self, left: Operand, right: Operand) -> Condition {
@@ -152,6 +170,45 @@ fn matching_words(left: [Possibility], right: [Possibility]) -> List<Condition> 
   })
 }
 
+fn Parser.sum(edit self) -> Operand {
+  first = @product()
+  var terms = List<Quantity>()
+  loop {
+    is_minus = @input.eat_token("-")
+    if not is_minus and not @input.eat_token("+") { break }
+    if terms.is_empty() { terms.push(@as_quantity(first)) }
+    next = @product()
+    term = @as_quantity(next)
+    terms.push(if is_minus { :negative(term) } else { term })
+  }
+
+  if terms.is_empty() {
+    first
+  } else {
+    Operand { start: first.start, meaning: :number(:sum(terms)) }
+  }
+}
+
+fn Parser.product(edit self) -> Operand {
+  first = @signed()
+  if not @input.eat_token("*") { return first }
+  var factors: List<Quantity> = [@as_quantity(first)]
+  loop {
+    next = @signed()
+    factors.push(@as_quantity(next))
+    if not @input.eat_token("*") {
+      return Operand { start: first.start, meaning: :number(:product(factors)) }
+    }
+  }
+}
+
+fn Parser.signed(edit self) -> Operand {
+  start = @token_start()
+  if not @input.eat_token("-") { return @atom() }
+  operand = @atom()
+  Operand { start, meaning: :number(:negative(@as_quantity(operand))) }
+}
+
 fn Parser.atom(edit self) -> Operand {
   start = @token_start()
   if @input.eat_token("(") {
@@ -162,6 +219,11 @@ fn Parser.atom(edit self) -> Operand {
 
   name = @input.eat_word(name_bytes)
   if name.is_empty() { fail @error(start, "expected a variable or a value") }
+  if name.bytes.all(byte => byte.is_digit()) {
+    number = name.to_u64() else fail @error(start, "this number doesn't fit in 64 bits")
+    return Operand { start, meaning: :number(:constant(number)) }
+  }
+
   meaning = meaning_of(@axes, name) else fail @error(start, "'{name}' isn't a variable or a value")
   Operand { start, meaning }
 }
@@ -178,13 +240,24 @@ fn meaning_of(axes: [Axis], name: Str) -> Meaning? {
     :words(words) => :word(List.filled_by(words.size, position => {
       Possibility { word: words[position], when: :has_value(Choice { variable, position }) }
     }))
-    :range(_, _) | :numbers(_) => none
+    :range(_, _) | :numbers(_) => :number(:variable(variable))
   }
 }
 
 fn Parser.as_condition(self, operand: Operand) -> Condition {
   :truth(condition) = operand.meaning else fail @error(operand.start, "expected a condition")
   condition
+}
+
+fn Parser.as_quantity(self, operand: Operand) -> Quantity {
+  :number(quantity) = operand.meaning else fail @error(operand.start, "expected a number")
+  quantity
+}
+
+fn Parser.as_bounded_quantity(self, operand: Operand) -> Quantity {
+  quantity = @as_quantity(operand)
+  if quantity.bound(@axes) is none { fail @error(operand.start, "this could overflow 128 bits") }
+  quantity
 }
 
 fn Parser.token_start(self) -> Size {

@@ -7,15 +7,18 @@ fn plant() -> Space {
     Variable.flag("note"),
     Variable.words("mode", ["idle", "run", "stop"]),
     Variable.words("next", ["stop", "run", "park"]),
+    Variable.range("x", -2, 3),
+    Variable.numbers("y", [5, -1, 2]),
   ])
 }
 
 // One case of the plant, as plain values.
-data Row { a: Bool, b: Bool, note: Bool, mode: Text, next: Text }
+data Row { a: Bool, b: Bool, note: Bool, mode: Text, next: Text, x: Int, y: Int }
 
 fn row_of(values: [Value]) -> Row {
-  [:flag(a), :flag(b), :flag(note), :word(mode), :word(next)] = values else panic("not the plant")
-  Row { a, b, note, mode, next }
+  [:flag(a), :flag(b), :flag(note), :word(mode), :word(next), :number(x), :number(y)] =
+    values else panic("not the plant")
+  Row { a, b, note, mode, next, x, y }
 }
 
 // Says whether a condition agrees with the same one in Stet, in every case.
@@ -64,6 +67,53 @@ test "conditions can be compared" {
   expect means("a == false", r => not r.a)
 }
 
+test "numbers are compared by their values" {
+  expect means("x == y", r => r.x == r.y) and means("x != y", r => r.x != r.y)
+  expect means("x < y", r => r.x < r.y) and means("x <= y", r => r.x <= r.y)
+  expect means("x > y", r => r.x > r.y) and means("x>=y", r => r.x >= r.y)
+  expect means("-1 <= x < y", r => -1 <= r.x < r.y)
+  expect means("x in [-2, y + 1, 99]", r => r.x == -2 or r.x == r.y + 1)
+}
+
+test "arithmetic binds as it does at school" {
+  expect means("y - x - 1 == 2", r => r.y - r.x - 1 == 2)
+  expect means("y - (x - 1) == 2", r => r.y - r.x + 1 == 2)
+  expect means("1 + x * y * 2 > 4", r => 1 + r.x * r.y * 2 > 4)
+  expect means("(1 + x) * -y > 0", r => (1 + r.x) * -r.y > 0)
+  expect means("-x + y == 3 and a", r => r.y - r.x == 3 and r.a)
+}
+
+test "arithmetic is exact beyond 64 bits, and refused where it could overflow" {
+  space = Space([Variable.numbers("n", [Int.min_value(), 1, Int.max_value()])])
+  condition = parse(space, "n * n > 9223372036854775807 and n - 1 < -9223372036854775808")
+  expect [0, 1, 2].map(case => condition.holds(space.axes, Size(case))) == [true, false, false]
+  for text in ["n * n * n > 0", "n * n * n * 0 > 0", "n * n + n * n > 0", "-(n * n) * 4 in [0]"] {
+    expect parse(space, text) fails InvalidCondition { problem: "this could overflow 128 bits", .. }
+  }
+}
+
+type Token =
+  | flag
+  | number
+  | word
+  | minus
+  | times
+  | less
+  | equal
+  | is_in
+  | both
+  | negate
+  | open
+  | close
+  | list
+
+test "any run of tokens is refused or can be worked out" (tokens: List<Token>) {
+  spellings = ["a", "x", "mode", "-", "*", "<", "==", "in", "and", "not", "(", ")", "[y, 1]"]
+  space = plant()
+  condition = parse(space, tokens.map(token => spellings[Int(token)]).join(" ")) catch _ { return }
+  _ = condition.holds(space.axes, 0)
+}
+
 test "a mistake is refused, with its place" {
   expect refusal("") == "1: expected a variable or a value"
   expect refusal("a and") == "6: expected a variable or a value"
@@ -76,6 +126,13 @@ test "a mistake is refused, with its place" {
   expect refusal("(a or b") == "8: expected ')'"
   expect refusal("mode in [idle run]") == "15: expected ',' or ']'"
   expect refusal("a in [b]") == "1: a condition can't come before 'in'"
+  expect refusal("a == b == a") == "6: comparisons of conditions don't chain"
+  expect refusal("mode < run") == "1: expected a number"
+  expect refusal("x == run") == "6: expected a number"
+  expect refusal("x + a > 0") == "5: expected a number"
+  expect refusal("x + 1") == "1: expected a condition"
+  expect refusal("x < 2x") == "5: '2x' isn't a variable or a value"
+  expect refusal("x < 18446744073709551616") == "5: this number doesn't fit in 64 bits"
 }
 
 test "a long condition is read, and a deep one is refused" {
