@@ -1,0 +1,66 @@
+// Worked examples, which use the package as its callers do.
+
+import contracts { Contract, DifferentSpaces, InvalidCondition, Space, Variable }
+
+fn board() -> Space {
+  Space([Variable.range("supply", 0, 15), Variable.range("rail", 0, 7), Variable.flag("steady")])
+}
+
+fn contract(assume: Str, promise: Str) -> Contract { Contract(board(), assume, promise) }
+
+fn regulator() -> Contract {
+  Contract(board(), assume: "9 <= supply <= 12", promise: "rail == 5")
+}
+
+fn refusal(candidate: Contract, original: Contract) -> Text {
+  reason = candidate.why_not_replace(original) else return "accepted"
+  "{reason}"
+}
+
+test "a contract judges a case" {
+  (supply, rail, expected) = each((8, 0, "not_assumed"), (9, 5, "kept"), (12, 4, "broken"))
+  case = board().case_of([:number(supply), :number(rail), :flag(true)]) else panic("no such case")
+  expect regulator().verdict(case).name == expected
+}
+
+test "contracts that mean the same are equal" {
+  expect contract("8 < supply < 13", "rail == 5 or supply == 0") == regulator()
+  expect contract("true", "9 <= supply <= 12 implies rail == 5") != regulator()
+}
+
+test "a bad condition is named in the failure" {
+  expect contract("true", "rial == 5") fails InvalidCondition {
+    condition: "rial == 5",
+    column: 1,
+    ..,
+  }
+}
+
+test "a replacement may assume less and promise more" {
+  expect regulator().can_replace(regulator())
+  expect contract("supply >= 7", "rail == 5 and steady").can_replace(regulator())
+
+  // It needn't make the promise where the original didn't.
+  expect contract("true", "supply > 8 implies rail == 5").can_replace(regulator())
+}
+
+test "a refusal shows a case" {
+  expect refusal(contract("9 <= supply <= 11", "rail == 5"), regulator())
+    == "it assumes more: only the original covers supply = 12, rail = 0, steady = false"
+  expect refusal(contract("true", "rail in [5, 6]"), regulator())
+    == "it promises less: only the original rules out supply = 9, rail = 6, steady = false"
+}
+
+test "a contract that assumes the impossible replaces nothing real" {
+  expect not contract("false", "false").can_replace(regulator())
+  expect regulator().can_replace(contract("false", "false"))
+}
+
+test "spaces of the same size aren't confused" {
+  a = Contract(Space([Variable.flag("a")]), "true", "a")
+  b = Contract(Space([Variable.flag("b")]), "true", "b")
+  expect a != b
+  expect a.can_replace(b) fails DifferentSpaces {}
+  case = b.space.case_of([:flag(true)]) else panic("no such case")
+  expect a.verdict(case) fails DifferentSpaces {}
+}
