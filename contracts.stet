@@ -135,3 +135,41 @@ pub fn Contract.can_replace(self, original: Contract) -> Bool fails DifferentSpa
 
   @why_not_replace(original) is none
 }
+
+// Composing or merging needs at least one contract, to say what the variables are.
+pub data NoContracts {}
+
+NoContracts is Shown {
+  fn text(self) -> Text { "there are no contracts to combine" }
+}
+
+pub spec fn all_in(space: Space, contracts: [Contract]) -> Bool {
+  every contract in contracts { contract.space == space }
+}
+
+// Returns the contract of the system that these parts make. It promises all that they promise, and
+// assumes what they assume, apart from what their own promises take care of.
+pub fn compose(parts: [Contract]) -> Contract fails NoContracts | DifferentSpaces {
+  claim succeeds == (parts.size > 0 and all_in(parts[0].space, parts))
+  claim if succeeds {
+    all_in(result.space, parts) and every case in 0..result.space.case_count {
+      is_forbidden = any part in parts { part.forbids(case) }
+      is_assumed = every part in parts { part.assumes(case) }
+      result.forbids(case) == is_forbidden and result.assumes(case) == (is_assumed or is_forbidden)
+    }
+  }
+
+  space = common_space(parts)
+  verdicts = List<Verdict>.filled_by(space.case_count, case => {
+    if parts.any(part => part.verdicts[case] == :broken) { return :broken }
+    if parts.all(part => part.verdicts[case] == :kept) { :kept } else { :not_assumed }
+  })
+
+  Contract { space, verdicts }
+}
+
+fn common_space(contracts: [Contract]) -> Space {
+  first = contracts.first() else fail NoContracts {}
+  if contracts.any(contract => contract.space != first.space) { fail DifferentSpaces {} }
+  first.space
+}

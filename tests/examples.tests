@@ -1,6 +1,8 @@
 // Worked examples, which use the package as its callers do.
 
-import contracts { Contract, DifferentSpaces, InvalidCondition, Space, Variable }
+import contracts {
+  Contract, DifferentSpaces, InvalidCondition, NoContracts, Space, Variable, compose,
+}
 
 fn board() -> Space {
   Space([Variable.range("supply", 0, 15), Variable.range("rail", 0, 7), Variable.flag("steady")])
@@ -63,4 +65,31 @@ test "spaces of the same size aren't confused" {
   expect a.can_replace(b) fails DifferentSpaces {}
   case = b.space.case_of([:flag(true)]) else panic("no such case")
   expect a.verdict(case) fails DifferentSpaces {}
+}
+
+fn oscillator() -> Contract { contract("rail == 5", "steady") }
+
+test "one part's promise takes care of another's assumption" {
+  system = compose([regulator(), oscillator()])
+  expect system.can_replace(contract("9 <= supply <= 12", "steady"))
+  expect not system.can_replace(contract("true", "steady"))
+  expect system == compose([oscillator(), regulator()])
+}
+
+test "an assumption that no part takes care of is left to the surroundings" {
+  sloppy = contract("9 <= supply <= 12", "4 <= rail <= 5")
+  expect refusal(compose([sloppy, oscillator()]), contract("9 <= supply <= 12", "steady"))
+    == "it assumes more: only the original covers supply = 9, rail = 4, steady = false"
+}
+
+test "two parts that each wait for the other promise nothing outright" {
+  circle = compose([contract("steady", "rail == 5"), oscillator()])
+  expect circle == contract("steady or rail == 5", "steady and rail == 5")
+  expect not circle.can_replace(contract("true", "steady"))
+}
+
+test "composing needs contracts, and all in one space" {
+  expect compose([regulator()]) == regulator()
+  expect compose([]) fails NoContracts {}
+  expect compose([regulator(), Contract(Space([]), "true", "true")]) fails DifferentSpaces {}
 }

@@ -1,0 +1,29 @@
+// Laws about several calls. This file is only here for its proofs, and users can't import it.
+
+import ./contracts { Contract, all_in, compose }
+
+// Neither the order of the parts nor listing one twice makes a difference.
+pub proof fn order_is_ignored(parts: [Contract], reordered: [Contract]) {
+  require parts.size > 0, all_in(parts[0].space, parts)
+  require every part in parts { reordered.has(part) }
+  require every part in reordered { parts.has(part) }
+  claim compose(parts) == compose(reordered)
+}
+
+// Composing two subsystems gives the same contract as composing all their parts at once.
+pub proof fn grouping_is_ignored(left: [Contract], right: [Contract], all: [Contract]) {
+  require left.size > 0, right.size > 0, all == left + right, all_in(all[0].space, all)
+  claim compose([compose(left), compose(right)]) == compose(all)
+}
+
+// An accepted replacement for one part gives a system that can replace the old system.
+pub proof fn replacing_a_part_is_safe(
+  before: [Contract],
+  after: [Contract],
+  at: Size,
+  candidate: Contract,
+) {
+  require at < before.size, all_in(candidate.space, before)
+  require candidate.can_replace(before[at]), after == before.with_item_at(at, candidate)
+  claim compose(after).can_replace(compose(before))
+}
