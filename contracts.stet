@@ -168,6 +168,31 @@ pub fn compose(parts: [Contract]) -> Contract fails NoContracts | DifferentSpace
   Contract { space, verdicts }
 }
 
+// Returns one contract for a part that has to meet all of these. Each viewpoint stays binding
+// wherever its own assumption holds, even if the others' assumptions don't.
+pub fn merge(viewpoints: [Contract]) -> Contract fails NoContracts | DifferentSpaces {
+  claim succeeds == (viewpoints.size > 0 and all_in(viewpoints[0].space, viewpoints))
+  claim if succeeds {
+    all_in(result.space, viewpoints) and every case in 0..result.space.case_count {
+      is_forbidden = any viewpoint in viewpoints { viewpoint.forbids(case) }
+      is_assumed = any viewpoint in viewpoints { viewpoint.assumes(case) }
+      result.forbids(case) == is_forbidden and result.assumes(case) == is_assumed
+    }
+  }
+
+  space = common_space(viewpoints)
+  verdicts = List<Verdict>.filled_by(space.case_count, case => {
+    if viewpoints.any(viewpoint => viewpoint.verdicts[case] == :broken) { return :broken }
+    if viewpoints.any(viewpoint => viewpoint.verdicts[case] == :kept) {
+      :kept
+    } else {
+      :not_assumed
+    }
+  })
+
+  Contract { space, verdicts }
+}
+
 fn common_space(contracts: [Contract]) -> Space {
   first = contracts.first() else fail NoContracts {}
   if contracts.any(contract => contract.space != first.space) { fail DifferentSpaces {} }

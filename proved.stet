@@ -1,6 +1,6 @@
 // Laws about several calls. This file is only here for its proofs, and users can't import it.
 
-import ./contracts { Contract, all_in, compose }
+import ./contracts { Contract, all_in, compose, merge }
 
 // Neither the order of the parts nor listing one twice makes a difference.
 pub proof fn order_is_ignored(parts: [Contract], reordered: [Contract]) {
@@ -26,4 +26,11 @@ pub proof fn replacing_a_part_is_safe(
   require at < before.size, all_in(candidate.space, before)
   require candidate.can_replace(before[at]), after == before.with_item_at(at, candidate)
   claim compose(after).can_replace(compose(before))
+}
+
+// A candidate meets the merged contract exactly when it meets each viewpoint.
+pub proof fn merging_loses_and_adds_nothing(viewpoints: [Contract], candidate: Contract) {
+  require viewpoints.size > 0, all_in(candidate.space, viewpoints)
+  claim candidate.can_replace(merge(viewpoints))
+    == every viewpoint in viewpoints { candidate.refines(viewpoint) }
 }

@@ -1,7 +1,7 @@
 // Worked examples, which use the package as its callers do.
 
 import contracts {
-  Contract, DifferentSpaces, InvalidCondition, NoContracts, Space, Variable, compose,
+  Contract, DifferentSpaces, InvalidCondition, NoContracts, Space, Variable, compose, merge,
 }
 
 fn board() -> Space {
@@ -92,4 +92,16 @@ test "composing needs contracts, and all in one space" {
   expect compose([regulator()]) == regulator()
   expect compose([]) fails NoContracts {}
   expect compose([regulator(), Contract(Space([]), "true", "true")]) fails DifferentSpaces {}
+}
+
+test "each merged viewpoint binds by itself" {
+  safety = contract("true", "rail <= 6")
+  both = merge([regulator(), safety])
+  expect both == contract("true", "rail <= 6 and (9 <= supply <= 12 implies rail == 5)")
+  expect both.can_replace(regulator()) and both.can_replace(safety)
+}
+
+test "merging needs contracts, and all in one space" {
+  expect merge([]) fails NoContracts {}
+  expect merge([regulator(), Contract(Space([]), "true", "true")]) fails DifferentSpaces {}
 }
