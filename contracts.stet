@@ -160,12 +160,13 @@ pub fn compose(parts: [Contract]) -> Contract fails NoContracts | DifferentSpace
   }
 
   space = common_space(parts)
-  verdicts = List<Verdict>.filled_by(space.case_count, case => {
-    if parts.any(part => part.verdicts[case] == :broken) { return :broken }
-    if parts.all(part => part.verdicts[case] == :kept) { :kept } else { :not_assumed }
-  })
-
+  verdicts = List<Verdict>.filled_by(space.case_count, case => composed_verdict(parts, case))
   Contract { space, verdicts }
+}
+
+fn composed_verdict(parts: [Contract], case: Size) -> Verdict {
+  if parts.any(part => part.verdicts[case] == :broken) { return :broken }
+  if parts.all(part => part.verdicts[case] == :kept) { :kept } else { :not_assumed }
 }
 
 // Returns one contract for a part that has to meet all of these. Each viewpoint stays binding
@@ -197,4 +198,33 @@ fn common_space(contracts: [Contract]) -> Space {
   first = contracts.first() else fail NoContracts {}
   if contracts.any(contract => contract.space != first.space) { fail DifferentSpaces {} }
   first.space
+}
+
+// Returns the least demanding contract for one more part, such that it and the existing parts meet
+// the system's contract. This is known as the quotient.
+pub fn missing_part(system: Contract, existing: [Contract]) -> Contract fails DifferentSpaces {
+  claim succeeds == all_in(system.space, existing)
+  claim if succeeds {
+    result.space == system.space and every case in 0..system.space.case_count {
+      is_needed = system.assumes(case) and every part in existing { not part.forbids(case) }
+      lets_a_part_down = any part in existing { not part.assumes(case) }
+      result.assumes(case) == is_needed
+        and result.forbids(case) == (is_needed and (system.forbids(case) or lets_a_part_down))
+    }
+  }
+
+  if existing.any(part => part.space != system.space) { fail DifferentSpaces {} }
+  verdicts = List<Verdict>.filled_by(system.space.case_count, case => {
+    missing_verdict(system.verdicts[case], composed_verdict(existing, case))
+  })
+
+  Contract { space: system.space, verdicts }
+}
+
+table missing_verdict(system: Verdict, existing: Verdict) -> Verdict {
+  :not_assumed | _            => :not_assumed
+  _            | :broken      => :not_assumed  // An existing part already rules this case out.
+  :broken      | _            => :broken
+  :kept        | :not_assumed => :broken  // The new part has to supply what an existing one assumes.
+  :kept        | :kept        => :kept
 }

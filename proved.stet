@@ -1,6 +1,6 @@
 // Laws about several calls. This file is only here for its proofs, and users can't import it.
 
-import ./contracts { Contract, all_in, compose, merge }
+import ./contracts { Contract, all_in, compose, merge, missing_part }
 
 // Neither the order of the parts nor listing one twice makes a difference.
 pub proof fn order_is_ignored(parts: [Contract], reordered: [Contract]) {
@@ -33,4 +33,26 @@ pub proof fn merging_loses_and_adds_nothing(viewpoints: [Contract], candidate: C
   require viewpoints.size > 0, all_in(candidate.space, viewpoints)
   claim candidate.can_replace(merge(viewpoints))
     == every viewpoint in viewpoints { candidate.refines(viewpoint) }
+}
+
+// The missing part, composed with the existing ones, meets the system's contract.
+pub proof fn missing_part_completes_the_system(
+  system: Contract,
+  existing: [Contract],
+  all: [Contract],
+) {
+  require all_in(system.space, existing), all == existing + [missing_part(system, existing)]
+  claim compose(all).can_replace(system)
+}
+
+// A candidate completes the system exactly when it can replace the missing part. So that asks for
+// nothing that isn't needed.
+pub proof fn missing_part_is_the_least_demanding(
+  system: Contract,
+  existing: [Contract],
+  candidate: Contract,
+  all: [Contract],
+) {
+  require all == existing + [candidate], all_in(system.space, all)
+  claim compose(all).can_replace(system) == candidate.can_replace(missing_part(system, existing))
 }

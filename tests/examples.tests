@@ -2,6 +2,7 @@
 
 import contracts {
   Contract, DifferentSpaces, InvalidCondition, NoContracts, Space, Variable, compose, merge,
+  missing_part,
 }
 
 fn board() -> Space {
@@ -104,4 +105,25 @@ test "each merged viewpoint binds by itself" {
 test "merging needs contracts, and all in one space" {
   expect merge([]) fails NoContracts {}
   expect merge([regulator(), Contract(Space([]), "true", "true")]) fails DifferentSpaces {}
+}
+
+fn clock_board() -> Contract { contract("9 <= supply <= 12", "steady") }
+
+test "the missing part has to supply what an existing part assumes" {
+  missing = missing_part(clock_board(), [oscillator()])
+  expect missing == contract("9 <= supply <= 12 and (rail == 5 implies steady)", "rail == 5")
+  expect compose([missing, oscillator()]).can_replace(clock_board())
+  expect regulator().can_replace(missing)
+}
+
+test "the missing part can rely on an existing part's promise" {
+  missing = missing_part(clock_board(), [regulator()])
+  expect missing == contract("9 <= supply <= 12 and rail == 5", "steady")
+}
+
+test "with no parts all is missing, and with enough of them nothing is" {
+  expect missing_part(clock_board(), []) == clock_board()
+  expect contract("true", "true")
+    .can_replace(missing_part(clock_board(), [regulator(), oscillator()]))
+  expect missing_part(clock_board(), [Contract(Space([]), "true", "true")]) fails DifferentSpaces {}
 }
