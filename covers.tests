@@ -1,0 +1,44 @@
+import ./spaces { Variable }
+
+fn grid() -> Space {
+  Space([Variable.range("x", 0, 2), Variable.flag("y"), Variable.range("z", 0, 2)])
+}
+
+fn blocks_for(space: Space, roles: [Role], is_inverted: Bool) -> List<Block> {
+  var cover = Cover(space, roles, is_inverted)
+  while cover.extend() {}
+  cover.finish()
+}
+
+fn Block.has(self, case: Int) -> Bool {
+  @positions[0].has(case % 3) and @positions[1].has(case / 3 % 2) and @positions[2].has(case / 6)
+}
+
+test "a cover holds what it must, nothing it mustn't, and no spare block" (
+  roles: [Role; 18],
+  is_inverted: Bool,
+) {
+  blocks = blocks_for(grid(), roles, is_inverted)
+  wanted: Role = if is_inverted { :outside } else { :inside }
+  var alone = Set<Int>()
+  for case, role in roles {
+    if role == :either { continue }
+    holders = blocks.count(block => block.has(case))
+    expect (holders > 0) == (role == wanted)
+    if holders == 1 and blocks.find_where(block => block.has(case)) is some(at) { alone.add(at) }
+  }
+
+  expect alone.size == blocks.size
+}
+
+test "a block grows over the cases that don't matter" {
+  roles = List<Role>.filled_by(18, case => if case % 3 == 2 {
+    :outside
+  } else if case == 0 {
+    :inside
+  } else {
+    :either
+  })
+
+  expect blocks_for(grid(), roles, false) == [Block { positions: [[0, 1], [0, 1], [0, 1, 2]] }]
+}
