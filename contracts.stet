@@ -5,8 +5,10 @@
 
 pub module
 
+import ./covers { Role }
 import ./parser
 import ./spaces
+import ./wording
 
 pub type Case = spaces.Case
 pub type Domain = spaces.Domain
@@ -82,6 +84,32 @@ pub fn Contract.verdict(self, case: Case) -> Verdict fails DifferentSpaces {
 
   if case.space != @space { fail DifferentSpaces {} }
   @verdicts[case.number]
+}
+
+// Returns the assumption as a condition. It's worked out from the contract's meaning, and so may
+// not be worded as it was given.
+pub fn Contract.assumption(self) -> Text {
+  wording.condition_for(@space, @verdicts.map(role_in_assumption))
+}
+
+// Returns the promise as a condition, which is only meant to be read where the assumption holds.
+pub fn Contract.promise(self) -> Text {
+  wording.condition_for(@space, @verdicts.map(role_in_promise))
+}
+
+table role_in_assumption(verdict: Verdict) -> Role {
+  :not_assumed     => :outside
+  :kept or :broken => :inside
+}
+
+table role_in_promise(verdict: Verdict) -> Role {
+  :not_assumed => :either
+  :kept        => :inside
+  :broken      => :outside
+}
+
+Contract is Shown {
+  fn text(self) -> Text { "assume {@assumption()}; promise {@promise()}" }
 }
 
 // How a candidate falls short of the contract that it's meant to replace.

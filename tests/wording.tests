@@ -1,0 +1,79 @@
+import contracts { Contract, Space, Variable, Verdict }
+
+fn plant() -> Space {
+  Space([
+    Variable.range("x", -2, 5),
+    Variable.numbers("baud", [96, 12, 48, 24]),
+    Variable.words("mode", ["idle", "run", "stop", "park"]),
+    Variable.flag("ok"),
+  ])
+}
+
+test "a condition that's already simple comes back as it was written" {
+  text = each(
+    "true",
+    "false",
+    "ok",
+    "not ok",
+    "x == -1",
+    "x != 0",
+    "x <= 1",
+    "x >= 0",
+    "-1 <= x <= 2",
+    "(x < 0 or x > 2)",
+    "x in [0, 2]",
+    "not x in [0, 2]",
+    "baud <= 24",
+    "24 <= baud <= 48",
+    "mode != run",
+    "mode in [idle, stop]",
+    "x >= 0 and mode == run and ok",
+    "x >= 0 and mode == run implies ok",
+  )
+
+  expect Contract(plant(), text, "true").assumption() == text
+  expect Contract(plant(), "true", text).promise() == text
+}
+
+test "a promise doesn't repeat the assumption" {
+  contract = Contract(plant(), "x > 0", "x > 0 and ok or x < 0")
+  expect "{contract}" == "assume x >= 1; promise ok"
+}
+
+fn reads_back(contract: Contract) -> Bool {
+  Contract(contract.space, contract.assumption(), contract.promise()) == contract
+}
+
+test "any contract reads back from its wording" (verdicts: [Verdict; 30]) {
+  space = Space([
+    Variable.numbers("n", [7, -1, 3, 9, 5]),
+    Variable.words("w", ["a", "b", "c"]),
+    Variable.range("fixed", 4, 4),
+    Variable.flag("f"),
+  ])
+
+  var assume = "false", promise = "false"
+  for at, verdict in verdicts {
+    case = " or n == {[7, -1, 3, 9, 5][at % 5]} and w == {["a", "b", "c"][at / 5 % 3]} and f == {at >= 15}"
+    if verdict != :not_assumed { assume.add(case) }
+    if verdict == :kept { promise.add(case) }
+  }
+
+  expect reads_back(Contract(space, assume, promise))
+}
+
+test "every set of a variable's values reads back" (is_chosen: [Bool; 8]) {
+  var chosen = List<Text>()
+  for at, is_in in is_chosen {
+    if is_in { chosen.push("{at - 2}") }
+  }
+
+  expect reads_back(Contract(plant(), "x in [{chosen.join(", ")}]", "x < 2 implies ok"))
+}
+
+test "the smallest space and the largest numbers read back" {
+  expect reads_back(Contract(Space([]), each("true", "false"), each("true", "false")))
+  space = Space([Variable.numbers("n", [Int.min_value(), 0, Int.max_value()])])
+  expect reads_back(Contract(space, "n < 0", "n > 0"))
+    and reads_back(Contract(space, "true", "n > 0"))
+}
