@@ -15,6 +15,7 @@ pub type Domain = spaces.Domain
 pub type InvalidCondition = parser.InvalidCondition
 pub type Space = spaces.Space
 pub type SpaceError = spaces.SpaceError
+pub type UnknownVariable = spaces.UnknownVariable
 pub type Value = spaces.Value
 pub type Variable = spaces.Variable
 
@@ -255,4 +256,28 @@ table missing_verdict(system: Verdict, existing: Verdict) -> Verdict {
   :broken      | _            => :broken
   :kept        | :not_assumed => :broken  // The new part has to supply what an existing one assumes.
   :kept        | :kept        => :kept
+}
+
+// Returns the least demanding contract that can replace this one and mentions only these variables.
+// Use it on a missing part that's only connected to some of the system.
+pub fn Contract.limited_to(self, variables: [Str]) -> Contract fails UnknownVariable {
+  claim succeeds == @space.declares(variables)
+  claim if succeeds { result.refines(self) }
+
+  @space.check_declared(variables)
+  visible = @space.axes.filter(axis => variables.has(axis.name))
+
+  // The part can't tell cases that look alike apart, so the strictest verdict applies to them all.
+  var strictest = List.filled(@verdicts.size, Verdict.not_assumed)
+  for case, verdict in @verdicts {
+    invariant every done in 0..case {
+      fault_of(strictest[spaces.first_alike(visible, done)], @verdicts[done]) is none
+    }
+
+    first = spaces.first_alike(visible, case)
+    if fault_of(strictest[first], verdict) is not none { strictest[first] = verdict }
+  }
+
+  verdicts = List.filled_by(@verdicts.size, case => strictest[spaces.first_alike(visible, case)])
+  Contract { space: @space, verdicts }
 }

@@ -244,3 +244,29 @@ pub fn Case.get(self, name: Str) -> Value? {
   axis = try @space.axes.first_where(axis => axis.name == name)
   axis.value_in(@number)
 }
+
+pub data UnknownVariable { name: Text }
+
+UnknownVariable is Shown {
+  fn text(self) -> Text { "there's no variable named '{@name}'" }
+}
+
+pub spec fn Space.declares(self, names: [Str]) -> Bool {
+  every name in names {
+    any axis in @axes { axis.name == name }
+  }
+}
+
+internal fn Space.check_declared(self, names: [Str]) fails UnknownVariable {
+  claim succeeds == @declares(names)
+
+  for name in names {
+    if not @axes.any(axis => axis.name == name) { fail UnknownVariable { name } }
+  }
+}
+
+// Returns the first case that gives these variables the same values as this case does. Two cases
+// look alike through those variables exactly when this is the same for both.
+internal fn first_alike(axes: [Axis], case: Size) -> Int {
+  axes.sum(axis => axis.position_in(case) * axis.stride)
+}

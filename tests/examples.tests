@@ -1,8 +1,8 @@
 // Worked examples, which use the package as its callers do.
 
 import contracts {
-  Contract, DifferentSpaces, InvalidCondition, NoContracts, Space, Variable, compose, merge,
-  missing_part,
+  Contract, DifferentSpaces, InvalidCondition, NoContracts, Space, UnknownVariable, Variable,
+  compose, merge, missing_part,
 }
 
 fn board() -> Space {
@@ -126,4 +126,12 @@ test "with no parts all is missing, and with enough of them nothing is" {
   expect contract("true", "true")
     .can_replace(missing_part(clock_board(), [regulator(), oscillator()]))
   expect missing_part(clock_board(), [Contract(Space([]), "true", "true")]) fails DifferentSpaces {}
+}
+
+test "a missing part can be limited to the variables that it's connected to" {
+  missing = missing_part(clock_board(), [oscillator()])
+  expect missing.limited_to(["supply", "rail"]) == regulator()
+  expect missing.limited_to(["steady", "rail", "supply"]) == missing
+  expect missing.limited_to([]) == contract("true", "false")
+  expect missing.limited_to(["rail", "volts"]) fails UnknownVariable { name: "volts" }
 }
