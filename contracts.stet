@@ -281,3 +281,43 @@ pub fn Contract.limited_to(self, variables: [Str]) -> Contract fails UnknownVari
   verdicts = List.filled_by(@verdicts.size, case => strictest[spaces.first_alike(visible, case)])
   Contract { space: @space, verdicts }
 }
+
+// Looks for inputs to which a part that sets only these outputs has no allowed answer. Returns a
+// case that's forbidden whatever its outputs are changed to, or none if the part always has an
+// answer.
+pub fn Contract.impossible_case(self, outputs: [Str]) -> Case? fails UnknownVariable {
+  claim succeeds == @space.declares(outputs)
+  claim if succeeds and result is some(case) {
+    case.space == @space and every other in 0..@space.case_count {
+      has_same_inputs = every axis in @space.axes {
+        outputs.has(axis.name) or axis.position_in(other) == axis.position_in(case.number)
+      }
+
+      if has_same_inputs { @forbids(other) }
+    }
+  }
+
+  @space.check_declared(outputs)
+  inputs = @space.axes.filter(axis => not outputs.has(axis.name))
+
+  var has_answer = List.filled(@verdicts.size, false)
+  for case, verdict in @verdicts {
+    invariant every done in 0..case { @forbids(done) or has_answer[spaces.offset(inputs, done)] }
+
+    if verdict != :broken { has_answer[spaces.first_alike(inputs, case)] = true }
+  }
+
+  for case in 0..@verdicts.size {
+    if not has_answer[spaces.first_alike(inputs, case)] {
+      prove every other in 0..@verdicts.size {
+        if spaces.look_alike(inputs, other, case) { @forbids(other) }
+      } by {
+        spaces.alike_cases_share_their_first(inputs, other, case)
+      }
+
+      return @space.case_at(case)
+    }
+  }
+
+  none
+}

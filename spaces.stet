@@ -265,8 +265,25 @@ internal fn Space.check_declared(self, names: [Str]) fails UnknownVariable {
   }
 }
 
+// Says whether two cases give these variables the same values.
+internal spec fn look_alike(axes: [Axis], a: Size, b: Size) -> Bool {
+  every axis in axes { axis.position_in(a) == axis.position_in(b) }
+}
+
+internal proof fn alike_cases_share_their_first(axes: [Axis], a: Size, b: Size) {
+  require look_alike(axes, a, b)
+  claim offset(axes, a) == offset(axes, b)
+}
+
+// What these variables add to a case's number.
+internal spec fn offset(axes: [Axis], case: Int) -> Int {
+  axes.sum(axis => case / axis.stride % axis.size * axis.stride)
+}
+
 // Returns the first case that gives these variables the same values as this case does. Two cases
 // look alike through those variables exactly when this is the same for both.
 internal fn first_alike(axes: [Axis], case: Size) -> Int {
+  claim result == offset(axes, case)
+
   axes.sum(axis => axis.position_in(case) * axis.stride)
 }

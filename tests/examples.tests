@@ -135,3 +135,18 @@ test "a missing part can be limited to the variables that it's connected to" {
   expect missing.limited_to([]) == contract("true", "false")
   expect missing.limited_to(["rail", "volts"]) fails UnknownVariable { name: "volts" }
 }
+
+test "a missing part that would have to control the surroundings is found out" {
+  expect missing_part(clock_board(), [oscillator()]).impossible_case(["rail"]) is none
+
+  // The system has to work from 9 volts, and no new part can make this one accept that.
+  fussy = contract("supply >= 10 and rail == 5", "steady")
+  case = missing_part(clock_board(), [fussy]).impossible_case(["rail"]) else panic("none was found")
+  expect case.get("supply") == :number(9)
+  expect fussy.impossible_case(["volts"]) fails UnknownVariable { name: "volts" }
+}
+
+test "viewpoints that contradict each other are found out" {
+  clash = merge([regulator(), contract("supply >= 12", "rail <= 3")])
+  expect clash.impossible_case(["rail", "steady"])?.get("supply") == :number(12)
+}
