@@ -3,6 +3,11 @@
 
 import ./spaces { Axis, Space }
 
+// Overlapping blocks are larger and simpler, but a set such as `a + b + c <= d` has so many that
+// growing them takes quadratic time. So new blocks stop overlapping once the cover is this many
+// blocks deep on average.
+const max_mean_depth = 8
+
 // Whether a cover has to take in a case, has to leave it out, or may do either.
 internal type Role = inside | outside | either
 
@@ -16,7 +21,8 @@ internal type Cover {
   avoided: Role,
   blocks: List<Block>,
   depths: List<u32>,  // How many of the blocks hold each case.
-  next_case: Size,    // Each wanted case before this one is covered.
+  total_depth: Int,
+  next_case: Size,  // Each wanted case before this one is covered.
 }
 
 // Starts a cover of the cases that are inside, or with `is_inverted`, of those that are outside.
@@ -30,6 +36,7 @@ internal fn Cover.new(space: Space, roles: [Role], is_inverted: Bool) -> Cover {
     avoided,
     blocks: [],
     depths: List.filled(roles.size, u32(0)),
+    total_depth: 0,
     next_case: 0,
   }
 }
@@ -44,6 +51,7 @@ internal fn Cover.extend(edit self) -> Bool {
     if @wants(case) and @depths[case] == 0 {
       block = @grow(case)
       block.visit(@axes, covered => @depths[covered] += 1)
+      @total_depth += block.size()
       @blocks.push(block)
       return true
     }
@@ -52,7 +60,7 @@ internal fn Cover.extend(edit self) -> Bool {
   false
 }
 
-// Returns a block around a case that can't be made any larger. Whole variables are freed first,
+// Returns a block around a case, as large as it can be made. Whole variables are freed first,
 // since those then needn't be mentioned.
 fn Cover.grow(self, seed: Size) -> Block {
   var block = Block { positions: @axes.map(axis => [axis.position_in(seed)]) }
@@ -77,7 +85,12 @@ fn Cover.grow(self, seed: Size) -> Block {
 
 fn all_positions(axis: Axis) -> List<Size> { List.filled_by(axis.size, position => position) }
 
-fn Cover.fits(self, block: Block) -> Bool { block.all(@axes, case => @roles[case] != @avoided) }
+fn Cover.may_overlap(self) -> Bool { @total_depth <= max_mean_depth * @roles.size }
+
+fn Cover.fits(self, block: Block) -> Bool {
+  may_overlap = @may_overlap()
+  block.all(@axes, case => @roles[case] != @avoided and (may_overlap or @depths[case] == 0))
+}
 
 // Returns the blocks, less those that the others make unnecessary.
 internal fn Cover.finish(take self) -> List<Block> {
@@ -91,6 +104,12 @@ internal fn Cover.finish(take self) -> List<Block> {
   }
 
   needed
+}
+
+fn Block.size(self) -> Int {
+  var size = 1
+  for positions in @positions { size *= positions.size }
+  size
 }
 
 fn Block.visit(self, axes: [Axis], action: fn(Size)) {

@@ -42,3 +42,21 @@ test "a block grows over the cases that don't matter" {
 
   expect blocks_for(grid(), roles, false) == [Block { positions: [[0, 1], [0, 1], [0, 1, 2]] }]
 }
+
+test "a cover that has stopped overlapping is still exact" {
+  space = Space([Variable.range("x", 0, 99), Variable.range("y", 0, 99)])
+  roles =
+    List<Role>.filled_by(10_000, case => if case % 100 <= case / 100 { :inside } else { :outside })
+  var cover = Cover(space, roles, is_inverted: false)
+  while cover.extend() {}
+  expect not cover.may_overlap() and cover.total_depth <= (max_mean_depth + 2) * 10_000
+
+  var covered = List.filled(10_000, Role.outside)
+  for block in cover.finish() {
+    for x in block.positions[0] {
+      for y in block.positions[1] { covered[100 * y + x] = :inside }
+    }
+  }
+
+  expect covered == roles
+}
