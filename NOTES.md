@@ -18,3 +18,24 @@
    for no more than that needs.
 5. Merging viewpoints loses no viewpoint's promise, and invents none.
 6. A contract means what its conditions say, for every combination of values. None is overlooked.
+
+## Other rules that a user would notice
+- Contracts can only be used together if their spaces have the same variables, declared in the same
+  way and order. Otherwise the call fails with `DifferentSpaces`.
+- Composing or merging an empty list fails with `NoContracts`. With no existing parts, the missing
+  part is the system's own contract.
+- A composition's assumption also holds wherever a part breaks its promise, since that isn't the
+  fault of the surroundings. Its printed assumption shows those cases.
+- Parts that assume each other's promises don't thereby promise anything outright.
+- A case is one moment. Contracts say nothing about time or sequences.
+- A refusal shows the first faulty case, counting with the first variable changing fastest. A case
+  that has both faults is reported as assuming more.
+- Names and words are ASCII letters, digits and underscores, don't start with a digit, and aren't
+  keywords. A word can't also be a variable's name. A variable needs a value, and lists none twice.
+- A variable may be compared with a number that it can't have. Comparing two sides that have no word
+  in common is refused, as a likely slip.
+- Comparisons of flags or other conditions don't chain, and they can't come before `in`.
+- A condition is refused if its parentheses nest 200 deep, if a number in it needs more than 64 bits,
+  or if its arithmetic could overflow 128 bits, going by each variable's largest magnitude.
+- A printed condition lists values and ranges, and never arithmetic, so `x == y` comes back as one
+  alternative for each value. It's usually short, but not always the shortest.
