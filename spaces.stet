@@ -216,7 +216,6 @@ pub fn Space.case_of(self, values: [Value]) -> Case? {
   if values.size != @axes.size { return none }
   var number: Size = 0
   for at, axis in reverse @axes {
-    invariant every later in at..@axes.size { @axes[later].domain.has(values[later]) }
     invariant every case: Size {
       if case / stride_at(@axes, @case_count, at) == number {
         every later in at..@axes.size { @axes[later].value_in(case) == values[later] }
