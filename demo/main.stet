@@ -35,7 +35,7 @@ fn main() {
     if offer.why_not_replace(wanted) is some(refusal) {
       Console.print("{name} is refused, since {refusal}")
     } else {
-      works = compose([offer, oscillator]).can_replace(board)
+      works = compose([offer, copy oscillator]).can_replace(board)
       Console.print("{name} is accepted. The board meets its contract: {works}")
     }
   }
