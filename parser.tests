@@ -75,6 +75,15 @@ test "numbers are compared by their values" {
   expect means("x in [-2, y + 1, 99]", r => r.x == -2 or r.x == r.y + 1)
 }
 
+test "every link of a chain counts" {
+  expect means("0 <= x <= y <= 3", r => 0 <= r.x and r.x <= r.y and r.y <= 3)
+  expect means(
+    "-2 < x != 0 < y != x + 1 < 4",
+    r => r.x > -2 and r.x != 0 and r.y > 0 and r.y != r.x + 1 and r.x < 3,
+  )
+  expect means("mode == next != run", r => r.mode == "stop" and r.next == "stop")
+}
+
 test "arithmetic binds as it does at school" {
   expect means("y - x - 1 == 2", r => r.y - r.x - 1 == 2)
   expect means("y - (x - 1) == 2", r => r.y - r.x + 1 == 2)
