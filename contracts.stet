@@ -258,20 +258,50 @@ table missing_verdict(system: Verdict, existing: Verdict) -> Verdict {
   :kept        | :kept        => :kept
 }
 
+// Says whether the contract treats two cases alike whenever they agree on these variables.
+pub spec fn Contract.mentions_only(self, variables: [Str]) -> Bool {
+  every a in 0..@space.case_count {
+    every b in 0..@space.case_count {
+      if @space.agrees_on(variables, a, b) {
+        @assumes(a) == @assumes(b) and @forbids(a) == @forbids(b)
+      }
+    }
+  }
+}
+
 // Returns the least demanding contract that can replace this one and mentions only these variables.
 // Use it on a missing part that's only connected to some of the system.
 pub fn Contract.limited_to(self, variables: [Str]) -> Contract fails UnknownVariable {
   claim succeeds == @space.declares(variables)
-  claim if succeeds { result.refines(self) }
+  claim if succeeds { result.refines(self) and result.mentions_only(variables) }
+  claim if succeeds {
+    every other: Contract {
+      if other.refines(self) and other.mentions_only(variables) { other.refines(result) }
+    }
+  }
 
   @space.check_declared(variables)
   visible = @space.axes.filter(axis => variables.has(axis.name))
+  proof spaces.chosen_axes_are_digits(@space, axis => variables.has(axis.name))
+  prove every a in 0..@verdicts.size {
+    every b in 0..@verdicts.size {
+      @space.agrees_on(variables, a, b) == (spaces.offset(visible, a) == spaces.offset(visible, b))
+    }
+  } by {
+    spaces.firsts_tell_cases_apart(visible, @space.case_count, a, b)
+  }
 
   // The part can't tell cases that look alike apart, so the strictest verdict applies to them all.
   var strictest = List.filled(@verdicts.size, Verdict.not_assumed)
   for case, verdict in @verdicts {
     invariant every done in 0..case {
       fault_of(strictest[spaces.first_alike(visible, done)], @verdicts[done]) is none
+    }
+
+    invariant every at, so_far in strictest {
+      so_far == :not_assumed or any done in 0..case {
+        spaces.offset(visible, done) == at and @verdicts[done] == so_far
+      }
     }
 
     first = spaces.first_alike(visible, case)

@@ -2,6 +2,8 @@
 // variable one value. The cases are numbered, so that a contract can be a table with a row for
 // each.
 
+part proofs/spaces
+
 // A contract takes a byte for each case, so without a limit one wide range could fill the memory.
 pub const default_max_cases = 100_000_000
 
@@ -264,14 +266,16 @@ internal fn Space.check_declared(self, names: [Str]) fails UnknownVariable {
   }
 }
 
+// Says whether two cases give the named variables the same values.
+pub spec fn Space.agrees_on(self, names: [Str], a: Size, b: Size) -> Bool {
+  every axis in @axes {
+    if names.has(axis.name) { axis.position_in(a) == axis.position_in(b) }
+  }
+}
+
 // Says whether two cases give these variables the same values.
 internal spec fn look_alike(axes: [Axis], a: Size, b: Size) -> Bool {
   every axis in axes { axis.position_in(a) == axis.position_in(b) }
-}
-
-internal proof fn alike_cases_share_their_first(axes: [Axis], a: Size, b: Size) {
-  require look_alike(axes, a, b)
-  claim offset(axes, a) == offset(axes, b)
 }
 
 // What these variables add to a case's number.

@@ -150,3 +150,17 @@ test "viewpoints that contradict each other are found out" {
   clash = merge([regulator(), contract("supply >= 12", "rail <= 3")])
   expect clash.impossible_case(["rail", "steady"])?.get("supply") == :number(12)
 }
+
+fn five_digits() -> Space {
+  Space(["a", "b", "c", "d", "e"].map(name => Variable.range(name, 0, 9)))
+}
+
+test "every name counts in limiting a contract, in any order and however often it's given" {
+  whole = Contract(five_digits(), "a + b + c + d + e >= 20", "a + b + c + d + e <= 40")
+  expect whole.limited_to(["e", "d", "e", "c", "b", "a"]) == whole
+
+  // Whatever isn't seen could be as much as 9.
+  expect whole.limited_to(["e", "a", "b", "d"])
+    == Contract(five_digits(), "a + b + d + e >= 11", "a + b + d + e <= 31")
+  expect whole.limited_to(["a", "b", "c", "d", "f"]) fails UnknownVariable { name: "f" }
+}
