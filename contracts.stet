@@ -282,14 +282,7 @@ pub fn Contract.limited_to(self, variables: [Str]) -> Contract fails UnknownVari
 
   @space.check_declared(variables)
   visible = @space.axes.filter(axis => variables.has(axis.name))
-  proof spaces.chosen_axes_are_digits(@space, axis => variables.has(axis.name))
-  prove every a in 0..@verdicts.size {
-    every b in 0..@verdicts.size {
-      @space.agrees_on(variables, a, b) == (spaces.offset(visible, a) == spaces.offset(visible, b))
-    }
-  } by {
-    spaces.firsts_tell_cases_apart(visible, @space.case_count, a, b)
-  }
+  proof spaces.firsts_compare_the_named(@space, variables, visible)
 
   // The part can't tell cases that look alike apart, so the strictest verdict applies to them all.
   var strictest = List.filled(@verdicts.size, Verdict.not_assumed)
@@ -312,41 +305,43 @@ pub fn Contract.limited_to(self, variables: [Str]) -> Contract fails UnknownVari
   Contract { space: @space, verdicts }
 }
 
+// Says whether this case is forbidden, whatever these outputs are changed to.
+pub spec fn Contract.is_impossible(self, case: Size, outputs: [Str]) -> Bool {
+  every other in 0..@space.case_count {
+    if @space.differs_only_in(outputs, other, case) { @forbids(other) }
+  }
+}
+
 // Looks for inputs to which a part that sets only these outputs has no allowed answer. Returns a
 // case that's forbidden whatever its outputs are changed to, or none if the part always has an
 // answer.
 pub fn Contract.impossible_case(self, outputs: [Str]) -> Case? fails UnknownVariable {
   claim succeeds == @space.declares(outputs)
   claim if succeeds and result is some(case) {
-    case.space == @space and every other in 0..@space.case_count {
-      has_same_inputs = every axis in @space.axes {
-        outputs.has(axis.name) or axis.position_in(other) == axis.position_in(case.number)
-      }
+    case.space == @space and @is_impossible(case.number, outputs)
+  }
 
-      if has_same_inputs { @forbids(other) }
-    }
+  claim if succeeds and result is none {
+    every case in 0..@space.case_count { not @is_impossible(case, outputs) }
   }
 
   @space.check_declared(outputs)
   inputs = @space.axes.filter(axis => not outputs.has(axis.name))
+  proof spaces.firsts_compare_the_others(@space, outputs, inputs)
 
   var has_answer = List.filled(@verdicts.size, false)
   for case, verdict in @verdicts {
     invariant every done in 0..case { @forbids(done) or has_answer[spaces.offset(inputs, done)] }
+    invariant every at, is_answered in has_answer {
+      not is_answered
+        or any done in 0..case { spaces.offset(inputs, done) == at and not @forbids(done) }
+    }
 
     if verdict != :broken { has_answer[spaces.first_alike(inputs, case)] = true }
   }
 
   for case in 0..@verdicts.size {
-    if not has_answer[spaces.first_alike(inputs, case)] {
-      prove every other in 0..@verdicts.size {
-        if spaces.look_alike(inputs, other, case) { @forbids(other) }
-      } by {
-        spaces.alike_cases_share_their_first(inputs, other, case)
-      }
-
-      return @space.case_at(case)
-    }
+    if not has_answer[spaces.first_alike(inputs, case)] { return @space.case_at(case) }
   }
 
   none

@@ -273,9 +273,11 @@ pub spec fn Space.agrees_on(self, names: [Str], a: Size, b: Size) -> Bool {
   }
 }
 
-// Says whether two cases give these variables the same values.
-internal spec fn look_alike(axes: [Axis], a: Size, b: Size) -> Bool {
-  every axis in axes { axis.position_in(a) == axis.position_in(b) }
+// Says whether two cases give all the other variables the same values.
+pub spec fn Space.differs_only_in(self, names: [Str], a: Size, b: Size) -> Bool {
+  every axis in @axes {
+    names.has(axis.name) or axis.position_in(a) == axis.position_in(b)
+  }
 }
 
 // What these variables add to a case's number.

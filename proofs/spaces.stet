@@ -3,9 +3,14 @@
 
 part of spaces
 
+// Says whether two cases give these variables the same values.
+spec fn look_alike(axes: [Axis], a: Size, b: Size) -> Bool {
+  every axis in axes { axis.position_in(a) == axis.position_in(b) }
+}
+
 // Says whether each variable's stride is beyond all that the ones before it can add to a case's
 // number, and whether `limit` is beyond them all. Leaving some variables out keeps this true.
-internal spec fn are_digits(axes: [Axis], limit: Int) -> Bool {
+spec fn are_digits(axes: [Axis], limit: Int) -> Bool {
   last = axes.last() else return limit >= 1
   last.stride * last.size <= limit and are_digits(axes[..axes.size - 1], last.stride)
 }
@@ -26,14 +31,7 @@ proof fn some_digits_are_digits(axes: [Axis], limit: Int, is_kept: fn(Axis) -> B
   }
 }
 
-internal proof fn chosen_axes_are_digits(space: Space, is_chosen: fn(Axis) -> Bool) {
-  claim are_digits(space.axes.filter(is_chosen), space.case_count)
-
-  first_axes_are_digits(space, space.axes.size)
-  some_digits_are_digits(space.axes, space.case_count, is_chosen)
-}
-
-internal proof fn offset_is_in_range(axes: [Axis], limit: Int, case: Size) {
+proof fn offset_is_in_range(axes: [Axis], limit: Int, case: Size) {
   require are_digits(axes, limit)
   claim 0 <= offset(axes, case) < limit
 
@@ -45,7 +43,7 @@ internal proof fn offset_is_in_range(axes: [Axis], limit: Int, case: Size) {
   }
 }
 
-internal proof fn alike_cases_share_their_first(axes: [Axis], a: Size, b: Size) {
+proof fn alike_cases_share_their_first(axes: [Axis], a: Size, b: Size) {
   require look_alike(axes, a, b)
   claim offset(axes, a) == offset(axes, b)
 }
@@ -66,10 +64,37 @@ proof fn only_alike_cases_share_their_first(axes: [Axis], limit: Int, a: Size, b
   }
 }
 
-internal proof fn firsts_tell_cases_apart(axes: [Axis], limit: Int, a: Size, b: Size) {
-  require are_digits(axes, limit)
-  claim look_alike(axes, a, b) == (offset(axes, a) == offset(axes, b))
+proof fn firsts_tell_cases_apart(space: Space, is_chosen: fn(Axis) -> Bool, a: Size, b: Size) {
+  spec chosen = space.axes.filter(is_chosen)
 
-  if look_alike(axes, a, b) { alike_cases_share_their_first(axes, a, b) }
-  if offset(axes, a) == offset(axes, b) { only_alike_cases_share_their_first(axes, limit, a, b) }
+  claim look_alike(chosen, a, b) == (offset(chosen, a) == offset(chosen, b))
+
+  first_axes_are_digits(space, space.axes.size)
+  some_digits_are_digits(space.axes, space.case_count, is_chosen)
+  if look_alike(chosen, a, b) { alike_cases_share_their_first(chosen, a, b) }
+  if offset(chosen, a) == offset(chosen, b) {
+    only_alike_cases_share_their_first(chosen, space.case_count, a, b)
+  }
+}
+
+internal proof fn firsts_compare_the_named(space: Space, names: [Str], named: [Axis]) {
+  require named == space.axes.filter(axis => names.has(axis.name))
+  claim every a in 0..space.case_count {
+    every b in 0..space.case_count {
+      space.agrees_on(names, a, b) == (offset(named, a) == offset(named, b))
+    }
+  } by {
+    firsts_tell_cases_apart(space, axis => names.has(axis.name), a, b)
+  }
+}
+
+internal proof fn firsts_compare_the_others(space: Space, names: [Str], others: [Axis]) {
+  require others == space.axes.filter(axis => not names.has(axis.name))
+  claim every a in 0..space.case_count {
+    every b in 0..space.case_count {
+      space.differs_only_in(names, a, b) == (offset(others, a) == offset(others, b))
+    }
+  } by {
+    firsts_tell_cases_apart(space, axis => not names.has(axis.name), a, b)
+  }
 }

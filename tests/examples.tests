@@ -1,7 +1,7 @@
 // Worked examples, which use the package as its callers do.
 
 import contracts {
-  Contract, DifferentSpaces, InvalidCondition, NoContracts, Space, UnknownVariable, Variable,
+  Contract, DifferentSpaces, InvalidCondition, NoContracts, Space, UnknownVariable, Value, Variable,
   compose, merge, missing_part,
 }
 
@@ -163,4 +163,16 @@ test "every name counts in limiting a contract, in any order and however often i
   expect whole.limited_to(["e", "a", "b", "d"])
     == Contract(five_digits(), "a + b + d + e >= 11", "a + b + d + e <= 31")
   expect whole.limited_to(["a", "b", "c", "d", "f"]) fails UnknownVariable { name: "f" }
+}
+
+test "an impossible case is found even if it's the last of 100,000" {
+  // At the largest inputs, this asks for more than any digit.
+  adder = Contract(five_digits(), "true", "a >= b + c + d + e - 26")
+  expect "{adder.impossible_case(["a"]) else panic("none was found")}"
+    == "a = 0, b = 9, c = 9, d = 9, e = 9"
+  expect adder.impossible_case(["a", "a", "a", "a", "e"]) is none
+
+  last = Contract(five_digits(), "true", "a + b + c + d + e < 45")
+  expect last.impossible_case([])?.values() == List.filled(5, Value.number(9))
+  expect last.impossible_case([each("a", "c", "e")]) is none
 }
