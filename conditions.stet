@@ -32,7 +32,24 @@ internal table Relation | symbol: Str {
 // One of a variable's values.
 internal data Choice { variable: Size, position: Size }
 
+// Says whether the condition can be worked out in every case, with no overflow.
+internal spec fn Condition.is_safe(self, axes: [Axis]) -> Bool {
+  match self {
+    :constant(_) => true
+    :has_value(choice) => choice.variable < axes.size
+    :negation(inner) => inner.is_safe(axes)
+    :all_of(parts) | :any_of(parts) => every part in parts { part.is_safe(axes) }
+    :same(left, right) => left.is_safe(axes) and right.is_safe(axes)
+    :compare(left, _, right) => every case: Size {
+      left.fits(axes, case) and right.fits(axes, case)
+    }
+  }
+}
+
 internal fn Condition.holds(self, axes: [Axis], case: Size) -> Bool {
+  proved require @is_safe(axes)
+  claim never panics except ["deep recursion"]
+
   match self {
     :constant(truth) => truth
     :has_value(choice) => axes[choice.variable].position_in(case) == choice.position
@@ -56,8 +73,60 @@ fn Relation.holds(self, left: i128, right: i128) -> Bool {
   }
 }
 
-// This can't overflow if `bound` returns a number, which the parser makes sure of.
+// A quantity's value in the arithmetic of school, where numbers have no limit.
+internal spec fn Quantity.exact(self, axes: [Axis], case: Size) -> Int {
+  match self {
+    :constant(number) => number
+    :variable(variable) => number_in(axes, variable, case) else 0
+    :negative(inner) => -inner.exact(axes, case)
+    :sum(terms) => terms.map(term => term.exact(axes, case)).sum()
+    :product(factors) => product_of(factors.map(factor => factor.exact(axes, case)))
+  }
+}
+
+spec fn number_in(axes: [Axis], variable: Size, case: Size) -> Int? {
+  axis = try axes.get(variable)
+  match axis.domain {
+    :range(low, _) => low + axis.position_in(case)
+    :numbers(numbers) => numbers.get(axis.position_in(case))
+    :flag | :words(_) => none
+  }
+}
+
+spec fn product_of(numbers: [Int]) -> Int {
+  last = numbers.last() else return 1
+  product_of(numbers[..numbers.size - 1]) * last
+}
+
+spec fn is_within(number: Int, limit: Int) -> Bool { -limit <= number <= limit }
+
+// Says whether each variable is a number, and each step in working out the quantity fits in an
+// i128.
+internal spec fn Quantity.fits(self, axes: [Axis], case: Size) -> Bool {
+  match self {
+    :constant(_) => true
+    :variable(variable) => number_in(axes, variable, case) is not none
+    :negative(inner) =>
+      inner.fits(axes, case) and is_within(inner.exact(axes, case), i128.max_value())
+    :sum(terms) => {
+      values = terms.map(term => term.exact(axes, case))
+      (every term in terms { term.fits(axes, case) })
+        and every count in 0..=terms.size { is_within(values[..count].sum(), i128.max_value()) }
+    }
+    :product(factors) => {
+      values = factors.map(factor => factor.exact(axes, case))
+      (every factor in factors { factor.fits(axes, case) }) and every count in 0..=factors.size {
+        is_within(product_of(values[..count]), i128.max_value())
+      }
+    }
+  }
+}
+
 fn Quantity.value(self, axes: [Axis], case: Size) -> i128 {
+  proved require @fits(axes, case)
+  claim never panics except ["deep recursion"]
+  claim result == @exact(axes, case)
+
   match self {
     :constant(number) => number
     :variable(variable) => {
@@ -68,7 +137,14 @@ fn Quantity.value(self, axes: [Axis], case: Size) -> i128 {
     :sum(terms) => terms.sum(term => term.value(axes, case))
     :product(factors) => {
       var product: i128 = 1
-      for factor in factors { product *= factor.value(axes, case) }
+      spec values = factors.map(factor => factor.exact(axes, case))
+      for at, factor in factors {
+        invariant product == product_of(values[..at])
+
+        prove product_of(values[..at + 1]) == product * values[at]
+        product *= factor.value(axes, case)
+      }
+
       product
     }
   }
@@ -77,6 +153,10 @@ fn Quantity.value(self, axes: [Axis], case: Size) -> i128 {
 // Returns a limit on the magnitude of a quantity and of each step in working it out, in any case.
 // Returns none if that doesn't fit in an i128.
 internal fn Quantity.bound(self, axes: [Axis]) -> i128? {
+  claim if result is some(limit) {
+    limit >= 0 and every case: Size { @fits(axes, case) and is_within(@exact(axes, case), limit) }
+  }
+
   match self {
     :constant(number) => i128(number)
     :variable(variable) => match axes[variable].domain {
@@ -87,13 +167,55 @@ internal fn Quantity.bound(self, axes: [Axis]) -> i128? {
     :negative(inner) => inner.bound(axes)
     :sum(terms) => {
       var bound: i128 = 0
-      for term in terms { bound = try bound.checked_add(try term.bound(axes)) }
+      for at, term in terms {
+        invariant bound >= 0
+        invariant every case: Size {
+          values = terms.map(each => each.exact(axes, case))
+          (every done in 0..at { terms[done].fits(axes, case) })
+            and every count in 0..=at { is_within(values[..count].sum(), bound) }
+        }
+
+        bound = try bound.checked_add(try term.bound(axes))
+      }
+
       bound
     }
     :product(factors) => {
       var bound: i128 = 1
-      for factor in factors { bound = try bound.checked_mul(try factor.bound(axes)) }
+      for at, factor in factors {
+        invariant bound >= 0
+        invariant every case: Size {
+          values = factors.map(each => each.exact(axes, case))
+          is_within(product_of(values[..at]), bound)
+            and (every done in 0..at { factors[done].fits(axes, case) })
+            and every count in 0..=at { is_within(product_of(values[..count]), i128.max_value()) }
+        }
+
+        limit = try factor.bound(axes)
+        prove every case: Size {
+          is_within(
+            product_of(factors.map(each => each.exact(axes, case))[..at + 1]),
+            bound * limit,
+          )
+        } by {
+          product_stays_within(factors.map(each => each.exact(axes, case)), at, bound, limit)
+        }
+
+        bound = try bound.checked_mul(limit)
+      }
+
       bound
     }
   }
+}
+
+proof fn product_stays_within(numbers: [Int], at: Int, before: Int, limit: Int) {
+  require 0 <= at < numbers.size,
+    is_within(product_of(numbers[..at]), before),
+    is_within(numbers[at], limit)
+  claim is_within(product_of(numbers[..at + 1]), before * limit)
+
+  prove product_of(numbers[..at + 1]) == product_of(numbers[..at]) * numbers[at]
+
+  product_grows(product_of(numbers[..at]).abs(), numbers[at].abs(), before, limit)
 }

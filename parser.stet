@@ -21,9 +21,20 @@ type Meaning = truth(Condition) | number(Quantity) | word(List<Possibility>)
 // A word that an operand can be, and when it is.
 data Possibility { word: Text, when: Condition }
 
+// Quantities are checked later, when they're compared.
+spec fn Meaning.is_safe(self, axes: [Axis]) -> Bool {
+  match self {
+    :truth(condition) => condition.is_safe(axes)
+    :number(_) => true
+    :word(possibilities) => every possibility in possibilities { possibility.when.is_safe(axes) }
+  }
+}
+
 type Parser { input: scan.Scanner, axes: [Axis] }
 
 internal fn parse(space: Space, text: Str) -> Condition fails InvalidCondition {
+  claim if succeeds { result.is_safe(space.axes) }
+
   var parser = Parser { input: scan.new(text), axes: space.axes }
   whole = parser.implication() catch TooDeep(_) {
     fail parser.error(parser.token_start(), "the parentheses are nested too deeply")
@@ -38,6 +49,8 @@ internal fn parse(space: Space, text: Str) -> Condition fails InvalidCondition {
 
 // `a implies b implies c` means `a implies (b implies c)`, which is `not a or not b or c`.
 fn Parser.implication(edit self) -> Operand {
+  claim if succeeds { result.meaning.is_safe(@axes) }
+
   max_depth 200  // Without a limit, deep parentheses would overflow the stack.
 
   start = @token_start()
@@ -53,6 +66,8 @@ fn Parser.implication(edit self) -> Operand {
 }
 
 fn Parser.disjunction(edit self) -> Operand {
+  claim if succeeds { result.meaning.is_safe(@axes) }
+
   first = @conjunction()
   if not @eat_keyword("or") { return first }
   var parts: List<Condition> = [@as_condition(first)]
@@ -66,6 +81,8 @@ fn Parser.disjunction(edit self) -> Operand {
 }
 
 fn Parser.conjunction(edit self) -> Operand {
+  claim if succeeds { result.meaning.is_safe(@axes) }
+
   first = @negation()
   if not @eat_keyword("and") { return first }
   var parts: List<Condition> = [@as_condition(first)]
@@ -79,6 +96,8 @@ fn Parser.conjunction(edit self) -> Operand {
 }
 
 fn Parser.negation(edit self) -> Operand {
+  claim if succeeds { result.meaning.is_safe(@axes) }
+
   start = @token_start()
   if not @eat_keyword("not") { return @comparison() }
   var is_negated = true
@@ -90,6 +109,8 @@ fn Parser.negation(edit self) -> Operand {
 
 // Comparisons chain, so `a <= b < c` means `a <= b and b < c`.
 fn Parser.comparison(edit self) -> Operand {
+  claim if succeeds { result.meaning.is_safe(@axes) }
+
   var left = @sum(), links = List<Condition>()
   start = left.start
   if @eat_keyword("in") { return Operand { start, meaning: :truth(@membership(left)) } }
@@ -171,6 +192,8 @@ fn matching_words(left: [Possibility], right: [Possibility]) -> List<Condition> 
 }
 
 fn Parser.sum(edit self) -> Operand {
+  claim if succeeds { result.meaning.is_safe(@axes) }
+
   first = @product()
   var terms = List<Quantity>()
   loop {
@@ -190,6 +213,8 @@ fn Parser.sum(edit self) -> Operand {
 }
 
 fn Parser.product(edit self) -> Operand {
+  claim if succeeds { result.meaning.is_safe(@axes) }
+
   first = @signed()
   if not @input.eat_token("*") { return first }
   var factors: List<Quantity> = [@as_quantity(first)]
@@ -203,6 +228,8 @@ fn Parser.product(edit self) -> Operand {
 }
 
 fn Parser.signed(edit self) -> Operand {
+  claim if succeeds { result.meaning.is_safe(@axes) }
+
   start = @token_start()
   if not @input.eat_token("-") { return @atom() }
   operand = @atom()
@@ -210,6 +237,8 @@ fn Parser.signed(edit self) -> Operand {
 }
 
 fn Parser.atom(edit self) -> Operand {
+  claim if succeeds { result.meaning.is_safe(@axes) }
+
   start = @token_start()
   if @input.eat_token("(") {
     inner = @implication()

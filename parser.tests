@@ -101,6 +101,62 @@ test "arithmetic is exact beyond 64 bits, and refused where it could overflow" {
   }
 }
 
+test "either side of any comparison is refused if it could overflow" {
+  space = Space([Variable.range("n", Int.min_value(), Int.min_value() + 1)])
+  (text, column) = each(
+    ("n * n * n < 0", 1),
+    ("0 < n * n * n", 5),
+    ("0 != n * n * n", 6),
+    ("0 < n * n * n < 1", 5),
+    ("0 < 1 < n * n * n", 9),
+    ("n in [0, n * n * n]", 10),
+    ("true or not (0 == 1 + -(n * n * n))", 19),
+  )
+
+  expect parse(space, text) fails InvalidCondition {
+    condition: text,
+    problem: "this could overflow 128 bits",
+    line: 1,
+    column,
+  }
+}
+
+test "a variable's largest magnitude counts, whatever its sign or its place" {
+  // The cube of this is the largest that fits in an i128.
+  most = 5_541_191_377_756
+  excess = each(0, 1)
+  n = most + excess
+  variable = each(
+    Variable.range("n", n - 2, n),
+    Variable.range("n", -n, 2 - n),
+    Variable.numbers("n", [1, n, -2]),
+    Variable.numbers("n", [1, -n, 2]),
+    Variable.numbers("n", [-n, 1, 2]),
+    Variable.numbers("n", [1, 2, n]),
+  )
+
+  space = Space([Variable.flag("a"), variable])
+  if excess == 1 {
+    expect parse(space, "n * n * n != 0") fails InvalidCondition {
+      problem: "this could overflow 128 bits",
+      ..,
+    }
+  } else {
+    condition = parse(space, "n * n * n != 0")
+    for case in 0..space.case_count { expect condition.holds(space.axes, case) }
+  }
+}
+
+test "the largest sum that fits is accepted, and one more is refused" {
+  // This is 2^63 * (2^64 - 1) + (2^63 - 1), or 2^127 - 1.
+  most = "9223372036854775808 * 18446744073709551615 + 9223372036854775807"
+  expect means("-({most}) < x < {most}", _ => true)
+  expect refusal("x < {most} + 1") == "5: this could overflow 128 bits"
+
+  // Terms count by their magnitudes, even where they would cancel.
+  expect refusal("x < {most} - 1") == "5: this could overflow 128 bits"
+}
+
 type Token =
   | flag
   | number
