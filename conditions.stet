@@ -150,9 +150,20 @@ fn Quantity.value(self, axes: [Axis], case: Size) -> i128 {
   }
 }
 
+internal spec fn Quantity.has_only_numbers(self, axes: [Axis]) -> Bool {
+  match self {
+    :constant(_) => true
+    :variable(variable) =>
+      variable < axes.size and axes[variable].domain is :range(_, _) | :numbers(_)
+    :negative(inner) => inner.has_only_numbers(axes)
+    :sum(parts) | :product(parts) => every part in parts { part.has_only_numbers(axes) }
+  }
+}
+
 // Returns a limit on the magnitude of a quantity and of each step in working it out, in any case.
 // Returns none if that doesn't fit in an i128.
 internal fn Quantity.bound(self, axes: [Axis]) -> i128? {
+  proved require @has_only_numbers(axes)
   claim if result is some(limit) {
     limit >= 0 and every case: Size { @fits(axes, case) and is_within(@exact(axes, case), limit) }
   }

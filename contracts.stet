@@ -57,6 +57,9 @@ pub spec fn Contract.refines(self, other: Contract) -> Bool {
 
 // Makes a contract from the text of two conditions. README.md describes how they're written.
 pub fn Contract.new(space: Space, assume: Str, promise: Str) -> Contract fails InvalidCondition {
+  claim terminates
+  claim never panics except ["deep recursion"]
+  claim succeeds == (parser.parse(space, assume) succeeds and parser.parse(space, promise) succeeds)
   claim if succeeds {
     result.space == space and every case in 0..space.case_count {
       is_assumed = parser.parse(space, assume).holds(space.axes, case)

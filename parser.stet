@@ -21,11 +21,11 @@ type Meaning = truth(Condition) | number(Quantity) | word(List<Possibility>)
 // A word that an operand can be, and when it is.
 data Possibility { word: Text, when: Condition }
 
-// Quantities are checked later, when they're compared.
+// A quantity isn't checked for overflow until it's compared.
 spec fn Meaning.is_safe(self, axes: [Axis]) -> Bool {
   match self {
     :truth(condition) => condition.is_safe(axes)
-    :number(_) => true
+    :number(quantity) => quantity.has_only_numbers(axes)
     :word(possibilities) => every possibility in possibilities { possibility.when.is_safe(axes) }
   }
 }
@@ -33,6 +33,8 @@ spec fn Meaning.is_safe(self, axes: [Axis]) -> Bool {
 type Parser { input: scan.Scanner, axes: [Axis] }
 
 internal fn parse(space: Space, text: Str) -> Condition fails InvalidCondition {
+  claim terminates
+  claim never panics except ["deep recursion"]
   claim if succeeds { result.is_safe(space.axes) }
 
   var parser = Parser { input: scan.new(text), axes: space.axes }
@@ -50,6 +52,7 @@ internal fn parse(space: Space, text: Str) -> Condition fails InvalidCondition {
 // `a implies b implies c` means `a implies (b implies c)`, which is `not a or not b or c`.
 fn Parser.implication(edit self) -> Operand {
   claim if succeeds { result.meaning.is_safe(@axes) }
+  claim @input.remaining() <= old @input.remaining()
 
   max_depth 200  // Without a limit, deep parentheses would overflow the stack.
 
@@ -67,6 +70,7 @@ fn Parser.implication(edit self) -> Operand {
 
 fn Parser.disjunction(edit self) -> Operand {
   claim if succeeds { result.meaning.is_safe(@axes) }
+  claim @input.remaining() <= old @input.remaining()
 
   first = @conjunction()
   if not @eat_keyword("or") { return first }
@@ -82,6 +86,7 @@ fn Parser.disjunction(edit self) -> Operand {
 
 fn Parser.conjunction(edit self) -> Operand {
   claim if succeeds { result.meaning.is_safe(@axes) }
+  claim @input.remaining() <= old @input.remaining()
 
   first = @negation()
   if not @eat_keyword("and") { return first }
@@ -97,6 +102,7 @@ fn Parser.conjunction(edit self) -> Operand {
 
 fn Parser.negation(edit self) -> Operand {
   claim if succeeds { result.meaning.is_safe(@axes) }
+  claim @input.remaining() <= old @input.remaining()
 
   start = @token_start()
   if not @eat_keyword("not") { return @comparison() }
@@ -110,6 +116,7 @@ fn Parser.negation(edit self) -> Operand {
 // Comparisons chain, so `a <= b < c` means `a <= b and b < c`.
 fn Parser.comparison(edit self) -> Operand {
   claim if succeeds { result.meaning.is_safe(@axes) }
+  claim @input.remaining() <= old @input.remaining()
 
   var left = @sum(), links = List<Condition>()
   start = left.start
@@ -138,6 +145,8 @@ fn Parser.eat_relation(edit self) -> Relation? {
 
 // Reads the `[a, b]` of `x in [a, b]`.
 fn Parser.membership(edit self, subject: Operand) -> Condition {
+  proved require subject.meaning.is_safe(@axes)
+
   // Each member gets a copy of the subject, so nested conditions here could grow exponentially.
   if subject.meaning is :truth(_) {
     fail @error(subject.start, "a condition can't come before 'in'")
@@ -158,6 +167,8 @@ fn Parser.membership(edit self, subject: Operand) -> Condition {
 }
 
 fn Parser.relate(self, left: Operand, relation: Relation, right: Operand) -> Condition {
+  proved require left.meaning.is_safe(@axes), right.meaning.is_safe(@axes)
+
   if left.meaning is not :number(_) {
     if relation == :equal { return @equality(left, right) }
     if relation == :unequal { return :negation(@equality(left, right)) }
@@ -193,6 +204,7 @@ fn matching_words(left: [Possibility], right: [Possibility]) -> List<Condition> 
 
 fn Parser.sum(edit self) -> Operand {
   claim if succeeds { result.meaning.is_safe(@axes) }
+  claim @input.remaining() <= old @input.remaining()
 
   first = @product()
   var terms = List<Quantity>()
@@ -214,6 +226,7 @@ fn Parser.sum(edit self) -> Operand {
 
 fn Parser.product(edit self) -> Operand {
   claim if succeeds { result.meaning.is_safe(@axes) }
+  claim @input.remaining() <= old @input.remaining()
 
   first = @signed()
   if not @input.eat_token("*") { return first }
@@ -229,6 +242,7 @@ fn Parser.product(edit self) -> Operand {
 
 fn Parser.signed(edit self) -> Operand {
   claim if succeeds { result.meaning.is_safe(@axes) }
+  claim @input.remaining() <= old @input.remaining()
 
   start = @token_start()
   if not @input.eat_token("-") { return @atom() }
@@ -238,6 +252,7 @@ fn Parser.signed(edit self) -> Operand {
 
 fn Parser.atom(edit self) -> Operand {
   claim if succeeds { result.meaning.is_safe(@axes) }
+  claim @input.remaining() <= old @input.remaining()
 
   start = @token_start()
   if @input.eat_token("(") {
@@ -284,6 +299,8 @@ fn Parser.as_quantity(self, operand: Operand) -> Quantity {
 }
 
 fn Parser.as_bounded_quantity(self, operand: Operand) -> Quantity {
+  proved require operand.meaning.is_safe(@axes)
+
   quantity = @as_quantity(operand)
   if quantity.bound(@axes) is none { fail @error(operand.start, "this could overflow 128 bits") }
   quantity
