@@ -196,13 +196,55 @@ test "a mistake is refused, with its place" {
   expect refusal("x == run") == "6: expected a number"
   expect refusal("x + a > 0") == "5: expected a number"
   expect refusal("x + 1") == "1: expected a condition"
+  expect refusal("x < 18446744073709551615") == "accepted"
+  expect refusal("a == b != a") == "6: comparisons of conditions don't chain"
+  expect refusal("(x < 1) in [a]") == "1: a condition can't come before 'in'"
+  expect refusal("mode != park") == "9: the two sides have no word in common"
+  expect refusal("mode in [idle, run, park]") == "21: the two sides have no word in common"
+  expect refusal("x in 1") == "6: expected '['"
+  expect refusal("a <= b") == "1: expected a number"
+  expect refusal("a andb") == "3: expected an operator or the end"
   expect refusal("x < 2x") == "5: '2x' isn't a variable or a value"
   expect refusal("x < 18446744073709551616") == "5: this number doesn't fit in 64 bits"
+}
+
+test "a mistake's place counts lines, and columns from the start of its line" {
+  (text, line, column) = each(
+    ("a and\nrnu", 2, 1),
+    ("rnu and\na", 1, 1),
+    ("a and\n\n  b or rnu\nor b", 3, 8),
+    ("a and\r\n  b and\r\n\tx", 3, 2),
+    ("x <\n 1 +\n  a", 3, 3),
+    ("(a or\n b\n", 3, 1),
+    ("a and\n b é", 2, 4),
+  )
+
+  expect parse(plant(), text) fails InvalidCondition { condition: text, line, column, .. }
+}
+
+type Gap = space | tab | line_feed | carriage_return_and_line_feed
+
+test "a misspelled name is found wherever it's put" (gaps: List<Gap>) {
+  var text = "a", line = 1, column = 2
+  for gap in gaps {
+    text.add([" ", "\t", "\n", "\r\n"][Int(gap)] + "or b")
+    if gap is :space | :tab {
+      column += 5
+    } else {
+      line += 1
+      column = 5
+    }
+  }
+
+  text.add(" or rnu\nor b")
+  expect parse(plant(), text) fails InvalidCondition { line, column: column + 4, .. }
 }
 
 test "a long condition is read, and a deep one is refused" {
   expect means("a" + " and a or a implies a".repeat(2000), _ => true)
   expect means("not ".repeat(100_001) + "a", r => not r.a)
   expect means("(not ".repeat(199) + "a" + ")".repeat(199), r => not r.a)
+  expect refusal("(".repeat(200) + "a" + ")".repeat(200))
+    == "201: the parentheses are nested too deeply"
   expect refusal("(".repeat(100_000)) == "201: the parentheses are nested too deeply"
 }

@@ -46,15 +46,40 @@ test "values that weren't declared make no case" {
 test "a space with no variables has one case" { expect Space([]).case_count == 1 }
 
 test "a name has to be writable in a condition" {
-  name = each("", "2nd", "a b", "a-b", "é", "and", "true")
+  name = each("", "2nd", "a b", "a-b", "é", "and", "or", "not", "implies", "in", "true", "false")
   expect Space([Variable.flag(name)]) fails SpaceError.bad_name(name)
   expect Space([Variable.words("mode", [name])]) fails SpaceError.bad_name(name)
+
+  others = [Variable.flag("a"), Variable.flag("b"), Variable.flag("c")]
+  expect Space(others + [Variable.flag(name)]) fails SpaceError.bad_name(name)
+  expect Space(others + [Variable.words("mode", ["d", "e", "f", name])]) fails SpaceError.bad_name(
+    name
+  )
+}
+
+test "a name has letters, digits and underscores, and doesn't start with a digit" {
+  letters = "abcdefghijklmnopqrstuvwxyzABCDEFGHIJKLMNOPQRSTUVWXYZ_"
+  character = "{Char(u8(each(0..128)))}"
+  can_start = letters.contains(character)
+  can_follow = can_start or "0123456789".contains(character)
+  for (name, is_name) in [(character + "x", can_start), ("xyz" + character, can_follow)] {
+    if is_name {
+      expect Space([Variable.flag(name)]).case_count == 2
+    } else {
+      expect Space([Variable.flag(name)]) fails SpaceError.bad_name(name)
+    }
+  }
 }
 
 test "a name has one meaning, but variables can share words" {
   mode = Variable.words("mode", ["idle", "run"])
   expect Space([mode, Variable.flag("mode")]) fails SpaceError.repeated_name("mode")
   expect Space([mode, Variable.flag("idle")]) fails SpaceError.repeated_name("idle")
+  expect Space([Variable.flag("run"), mode]) fails SpaceError.repeated_name("run")
+  expect Space([Variable.words("x", ["x"])]) fails SpaceError.repeated_name("x")
+  expect Space([mode, Variable.flag("a"), Variable.flag("b"), mode]) fails SpaceError.repeated_name(
+    "mode"
+  )
   expect Space([mode, Variable.words("next", ["run", "idle"])]).case_count == 4
 }
 
@@ -69,6 +94,9 @@ test "the limit on cases is exact, and can be changed" {
   variables = [Variable.range("x", 1, 3), Variable.range("y", 1, 4)]
   expect Space(variables, max_cases: 12).case_count == 12
   expect Space(variables, max_cases: 11) fails SpaceError.too_many_cases(11)
+
+  expect Space([Variable.range("x", 1, 100_000_000)]).case_count == 100_000_000
+  expect Space([Variable.range("x", 0, 100_000_000)]) fails SpaceError.too_many_cases(100_000_000)
 
   widest = Variable.range("x", Int.min_value(), Int.max_value())
   expect Space([widest]) fails SpaceError.too_many_cases(default_max_cases)
