@@ -140,7 +140,15 @@ pub fn Contract.why_not_replace(self, original: Contract) -> Refusal? fails Diff
     case = refusal.case.number
     refusal.case.space == @space and match refusal.fault {
       :assumes_more => original.assumes(case) and not @assumes(case)
-      :promises_less => original.forbids(case) and not @forbids(case)
+      :promises_less => original.forbids(case) and not @forbids(case) and @assumes(case)
+    }
+  }
+
+  // It's the first faulty case.
+  claim if succeeds and result is some(refusal) {
+    every case in 0..refusal.case.number {
+      (if original.assumes(case) { @assumes(case) })
+        and (if original.forbids(case) { @forbids(case) })
     }
   }
 

@@ -70,6 +70,16 @@ test "a refusal shows a case" {
     == "it promises less: only the original rules out supply = 9, rail = 6, steady = false"
 }
 
+test "a refusal shows the first faulty case, and one with both faults assumes more" {
+  // The first variable changes fastest, so supply = 12 comes before rail = 1.
+  expect refusal(contract("not (supply == 12 or rail == 1)", "rail == 5"), regulator())
+    == "it assumes more: only the original covers supply = 12, rail = 0, steady = false"
+  expect refusal(contract("supply != 12", "rail == 5 or supply == 10"), regulator())
+    == "it promises less: only the original rules out supply = 10, rail = 0, steady = false"
+  expect refusal(contract("false", "true"), contract("true", "false"))
+    == "it assumes more: only the original covers supply = 0, rail = 0, steady = false"
+}
+
 test "a contract that assumes the impossible replaces nothing real" {
   expect not contract("false", "false").can_replace(regulator())
   expect regulator().can_replace(contract("false", "false"))
@@ -82,6 +92,25 @@ test "spaces of the same size aren't confused" {
   expect a.can_replace(b) fails DifferentSpaces {}
   case = b.space.case_of([:flag(true)]) else panic("no such case")
   expect a.verdict(case) fails DifferentSpaces {}
+}
+
+test "spaces differ if their variables' order, values or kinds do" {
+  (a, n) = (Variable.flag("a"), Variable.numbers("n", [0, 1]))
+  variables: List<Variable> = each(
+    [n, a],
+    [a, Variable.numbers("n", [1, 0])],
+    [a, Variable.numbers("n", [0, 2])],
+    [a, Variable.range("n", 0, 1)],
+    [a, n, Variable.range("fixed", 4, 4)],
+  )
+
+  ours = Contract(Space([a, n]), "true", "true")
+  theirs = Contract(Space(variables), "true", "true")
+  expect ours != theirs
+  expect ours.why_not_replace(theirs) fails DifferentSpaces {}
+
+  // The limit on cases is no part of a space.
+  expect ours == Contract(Space([a, n], max_cases: 4), "true", "true")
 }
 
 fn oscillator() -> Contract { contract("rail == 5", "steady") }
