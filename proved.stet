@@ -1,6 +1,15 @@
 // Laws about several calls. This file is only here for its proofs, and users can't import it.
 
 import ./contracts { Contract, all_in, compose, merge, missing_part }
+import ./spaces { Case }
+
+// A case's values lead back to that case. So every case is a combination of declared values, and no
+// combination is two cases.
+pub proof fn values_lead_back_to_their_case(case: Case) {
+  claim case.space.case_of(case.values()) == case
+
+  if case.space.case_of(case.values()) is some(found) { spaces.values_identify_a_case(case, found) }
+}
 
 // Neither the order of the parts nor listing one twice makes a difference.
 pub proof fn order_is_ignored(parts: [Contract], reordered: [Contract]) {

@@ -74,6 +74,15 @@ pub spec fn Domain.has(self, value: Value) -> Bool {
   }
 }
 
+// Says whether no value is listed twice.
+pub spec fn Domain.has_no_repeats(self) -> Bool {
+  match self {
+    :flag | :range(_, _) => true
+    :numbers(numbers) => numbers.all_distinct(number => number)
+    :words(words) => words.all_distinct(word => word)
+  }
+}
+
 // A variable's part in the numbering of cases. Adding `stride` to a case's number moves this
 // variable to its next value, as adding 100 does to a decimal number's third digit.
 internal data Axis { name: Text, domain: Domain, size: Size, stride: Size }
@@ -120,6 +129,8 @@ pub type Space { internal readonly axes: List<Axis>, pub readonly case_count: Si
     stride_at(@axes, @case_count, at)
       == if at == 0 { 1 } else { @axes[at - 1].stride * @axes[at - 1].size }
   }
+  claim every axis in @axes { axis.domain.has_no_repeats() }
+  claim @axes.all_distinct(axis => axis.name)
 
 Space is Equal
 
@@ -157,6 +168,12 @@ pub fn Space.new(variables: [Variable], max_cases: Size = default_max_cases) -> 
 
 // Refuses whatever would make a condition unwritable, or give it two meanings.
 fn check_variables(variables: [Variable]) {
+  claim if succeeds {
+    every variable in variables { variable.domain.has_no_repeats() }
+  }
+
+  claim if succeeds { variables.all_distinct(variable => variable.name) }
+
   var names = Set<Text>()
   for variable in variables {
     check_name(variable.name)
@@ -211,6 +228,7 @@ internal fn Space.case_at(self, number: Size) -> Case {
 // Returns the case with these values, which are in the order of the variables. Returns none unless
 // there's one for each variable, and it's a value that the variable can have.
 pub fn Space.case_of(self, values: [Value]) -> Case? {
+  claim never panics
   claim (result is not none)
     == (values.size == @axes.size and every at, axis in @axes { axis.domain.has(values[at]) })
   claim if result is some(case) { case.space == self and case.values() == values }
@@ -218,6 +236,8 @@ pub fn Space.case_of(self, values: [Value]) -> Case? {
   if values.size != @axes.size { return none }
   var number: Size = 0
   for at, axis in reverse @axes {
+    invariant stride_at(@axes, @case_count, at) >= 1
+    invariant (number + 1) * stride_at(@axes, @case_count, at) <= @case_count
     invariant every case: Size {
       if case / stride_at(@axes, @case_count, at) == number {
         every later in at..@axes.size { @axes[later].value_in(case) == values[later] }
@@ -231,6 +251,7 @@ pub fn Space.case_of(self, values: [Value]) -> Case? {
       }
     }
 
+    proof mul_monotonic(number * axis.size + position + 1, (number + 1) * axis.size, axis.stride)
     number = number * axis.size + position
   }
 
@@ -238,10 +259,20 @@ pub fn Space.case_of(self, values: [Value]) -> Case? {
 }
 
 // Returns each variable's value, in the order of the variables.
-pub fn Case.values(self) -> List<Value> { @space.axes.map(axis => axis.value_in(@number)) }
+pub fn Case.values(self) -> List<Value> {
+  claim result.size == @space.axes.size
+    and every at, axis in @space.axes { axis.domain.has(result[at]) }
+
+  @space.axes.map(axis => axis.value_in(@number))
+}
 
 // Returns one variable's value, or none if no variable has that name.
 pub fn Case.get(self, name: Str) -> Value? {
+  claim (result is none) == every axis in @space.axes { axis.name != name }
+  claim every at, axis in @space.axes {
+    if axis.name == name { result == @values()[at] }
+  }
+
   axis = try @space.axes.first_where(axis => axis.name == name)
   axis.value_in(@number)
 }
@@ -269,15 +300,13 @@ internal fn Space.check_declared(self, names: [Str]) fails UnknownVariable {
 // Says whether two cases give the named variables the same values.
 pub spec fn Space.agrees_on(self, names: [Str], a: Size, b: Size) -> Bool {
   every axis in @axes {
-    if names.has(axis.name) { axis.position_in(a) == axis.position_in(b) }
+    if names.has(axis.name) { axis.value_in(a) == axis.value_in(b) }
   }
 }
 
 // Says whether two cases give all the other variables the same values.
 pub spec fn Space.differs_only_in(self, names: [Str], a: Size, b: Size) -> Bool {
-  every axis in @axes {
-    names.has(axis.name) or axis.position_in(a) == axis.position_in(b)
-  }
+  every axis in @axes { names.has(axis.name) or axis.value_in(a) == axis.value_in(b) }
 }
 
 // What these variables add to a case's number.

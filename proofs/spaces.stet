@@ -1,5 +1,5 @@
-// Why `first_alike` tells cases apart. The positions of some of a space's variables are like some
-// of a number's digits, and different digits never add up to the same offset.
+// Why the numbering of cases tells them apart. The positions of some of a space's variables are
+// like some of a number's digits, and different digits never add up to the same offset.
 
 part of spaces
 
@@ -77,6 +77,12 @@ proof fn firsts_tell_cases_apart(space: Space, is_chosen: fn(Axis) -> Bool, a: S
   }
 }
 
+proof fn values_match_positions(space: Space, a: Size, b: Size) {
+  claim every axis in space.axes {
+    (axis.value_in(a) == axis.value_in(b)) == (axis.position_in(a) == axis.position_in(b))
+  }
+}
+
 internal proof fn firsts_compare_the_named(space: Space, names: [Str], named: [Axis]) {
   require named == space.axes.filter(axis => names.has(axis.name))
   claim every a in 0..space.case_count {
@@ -84,6 +90,7 @@ internal proof fn firsts_compare_the_named(space: Space, names: [Str], named: [A
       space.agrees_on(names, a, b) == (offset(named, a) == offset(named, b))
     }
   } by {
+    values_match_positions(space, a, b)
     firsts_tell_cases_apart(space, axis => names.has(axis.name), a, b)
   }
 }
@@ -95,6 +102,46 @@ internal proof fn firsts_compare_the_others(space: Space, names: [Str], others: 
       space.differs_only_in(names, a, b) == (offset(others, a) == offset(others, b))
     }
   } by {
+    values_match_positions(space, a, b)
     firsts_tell_cases_apart(space, axis => not names.has(axis.name), a, b)
   }
+}
+
+proof fn dividing_twice(n: Int, first: Int, second: Int) {
+  require n >= 0, first >= 1, second >= 1
+  claim first * second >= 1 and n / (first * second) == n / first / second
+
+  mul_monotonic(n / first % second + 1, second, first)
+  division_is_unique(n, first * second, n / first / second, n / first % second * first + n % first)
+}
+
+// Two cases are the same if they agree on the first `count` variables, and on all that's beyond.
+proof fn positions_identify_a_case(space: Space, count: Int, a: Size, b: Size) {
+  spec stride = stride_at(space.axes, space.case_count, count)
+
+  require 0 <= count <= space.axes.size, look_alike(space.axes, a, b)
+  require stride >= 1, a / stride == b / stride
+
+  claim a == b
+
+  if count > 0 {
+    axis = space.axes[count - 1]
+    dividing_twice(a, axis.stride, axis.size)
+    dividing_twice(b, axis.stride, axis.size)
+    positions_identify_a_case(space, count - 1, a, b)
+  }
+}
+
+internal proof fn values_identify_a_case(a: Case, b: Case) {
+  require a.space == b.space, a.values() == b.values()
+  claim a == b
+
+  values_match_positions(a.space, a.number, b.number)
+  prove every at, axis in a.space.axes {
+    axis.position_in(a.number) == axis.position_in(b.number)
+  } by {
+    prove a.values()[at] == b.values()[at]
+  }
+
+  positions_identify_a_case(a.space, a.space.axes.size, a.number, b.number)
 }
