@@ -80,6 +80,7 @@ pub fn Contract.new(space: Space, assume: Str, promise: Str) -> Contract fails I
 }
 
 pub fn Contract.verdict(self, case: Case) -> Verdict fails DifferentSpaces {
+  claim never panics
   claim fails == (case.space != @space)
   claim if succeeds {
     (result != :not_assumed) == @assumes(case.number)
@@ -134,6 +135,7 @@ Refusal is Shown {
 
 // Returns a case that shows why this contract can't replace the original, or none if it can.
 pub fn Contract.why_not_replace(self, original: Contract) -> Refusal? fails DifferentSpaces {
+  claim never panics
   claim fails == (@space != original.space)
   claim if succeeds { (result is none) == @refines(original) }
   claim if succeeds and result is some(refusal) {
@@ -170,6 +172,7 @@ table fault_of(candidate: Verdict, original: Verdict) -> Fault? {
 
 // Says whether this contract assumes no more than the original, and promises no less.
 pub fn Contract.can_replace(self, original: Contract) -> Bool fails DifferentSpaces {
+  claim never panics
   claim fails == (@space != original.space)
   claim if succeeds { result == @refines(original) }
 
@@ -190,6 +193,7 @@ pub spec fn all_in(space: Space, contracts: [Contract]) -> Bool {
 // Returns the contract of the system that these parts make. It promises all that they promise, and
 // assumes what they assume, apart from what their own promises take care of.
 pub fn compose(parts: [Contract]) -> Contract fails NoContracts | DifferentSpaces {
+  claim never panics
   claim succeeds == (parts.size > 0 and all_in(parts[0].space, parts))
   claim if succeeds {
     all_in(result.space, parts) and every case in 0..result.space.case_count {
@@ -212,6 +216,7 @@ fn composed_verdict(parts: [Contract], case: Size) -> Verdict {
 // Returns one contract for a part that has to meet all of these. Each viewpoint stays binding
 // wherever its own assumption holds, even if the others' assumptions don't.
 pub fn merge(viewpoints: [Contract]) -> Contract fails NoContracts | DifferentSpaces {
+  claim never panics
   claim succeeds == (viewpoints.size > 0 and all_in(viewpoints[0].space, viewpoints))
   claim if succeeds {
     all_in(result.space, viewpoints) and every case in 0..result.space.case_count {
@@ -243,6 +248,7 @@ fn common_space(contracts: [Contract]) -> Space {
 // Returns the least demanding contract for one more part, such that it and the existing parts meet
 // the system's contract. This is known as the quotient.
 pub fn missing_part(system: Contract, existing: [Contract]) -> Contract fails DifferentSpaces {
+  claim never panics
   claim succeeds == all_in(system.space, existing)
   claim if succeeds {
     result.space == system.space and every case in 0..system.space.case_count {
@@ -283,6 +289,7 @@ pub spec fn Contract.mentions_only(self, variables: [Str]) -> Bool {
 // Returns the least demanding contract that can replace this one and mentions only these variables.
 // Use it on a missing part that's only connected to some of the system.
 pub fn Contract.limited_to(self, variables: [Str]) -> Contract fails UnknownVariable {
+  claim never panics
   claim succeeds == @space.declares(variables)
   claim if succeeds { result.refines(self) and result.mentions_only(variables) }
   claim if succeeds {
@@ -299,7 +306,7 @@ pub fn Contract.limited_to(self, variables: [Str]) -> Contract fails UnknownVari
   var strictest = List.filled(@verdicts.size, Verdict.not_assumed)
   for case, verdict in @verdicts {
     invariant every done in 0..case {
-      fault_of(strictest[spaces.first_alike(visible, done)], @verdicts[done]) is none
+      fault_of(strictest[spaces.offset(visible, done)], @verdicts[done]) is none
     }
 
     invariant every at, so_far in strictest {
@@ -327,6 +334,7 @@ pub spec fn Contract.is_impossible(self, case: Size, outputs: [Str]) -> Bool {
 // case that's forbidden whatever its outputs are changed to, or none if the part always has an
 // answer.
 pub fn Contract.impossible_case(self, outputs: [Str]) -> Case? fails UnknownVariable {
+  claim never panics
   claim succeeds == @space.declares(outputs)
   claim if succeeds and result is some(case) {
     case.space == @space and @is_impossible(case.number, outputs)

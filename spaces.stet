@@ -317,6 +317,8 @@ internal spec fn offset(axes: [Axis], case: Int) -> Int {
 // Returns the first case that gives these variables the same values as this case does. Two cases
 // look alike through those variables exactly when this is the same for both.
 internal fn first_alike(axes: [Axis], case: Size) -> Int {
+  proved require offset(axes, case) <= Int.max_value()
+  claim never panics
   claim result == offset(axes, case)
 
   axes.sum(axis => axis.position_in(case) * axis.stride)

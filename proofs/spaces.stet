@@ -43,6 +43,16 @@ proof fn offset_is_in_range(axes: [Axis], limit: Int, case: Size) {
   }
 }
 
+proof fn firsts_are_cases(space: Space, is_chosen: fn(Axis) -> Bool) {
+  spec chosen = space.axes.filter(is_chosen)
+
+  claim every case in 0..space.case_count { 0 <= offset(chosen, case) < space.case_count } by {
+    first_axes_are_digits(space, space.axes.size)
+    some_digits_are_digits(space.axes, space.case_count, is_chosen)
+    offset_is_in_range(chosen, space.case_count, case)
+  }
+}
+
 proof fn alike_cases_share_their_first(axes: [Axis], a: Size, b: Size) {
   require look_alike(axes, a, b)
   claim offset(axes, a) == offset(axes, b)
@@ -85,6 +95,10 @@ proof fn values_match_positions(space: Space, a: Size, b: Size) {
 
 internal proof fn firsts_compare_the_named(space: Space, names: [Str], named: [Axis]) {
   require named == space.axes.filter(axis => names.has(axis.name))
+  claim every case in 0..space.case_count { 0 <= offset(named, case) < space.case_count } by {
+    firsts_are_cases(space, axis => names.has(axis.name))
+  }
+
   claim every a in 0..space.case_count {
     every b in 0..space.case_count {
       space.agrees_on(names, a, b) == (offset(named, a) == offset(named, b))
@@ -97,6 +111,10 @@ internal proof fn firsts_compare_the_named(space: Space, names: [Str], named: [A
 
 internal proof fn firsts_compare_the_others(space: Space, names: [Str], others: [Axis]) {
   require others == space.axes.filter(axis => not names.has(axis.name))
+  claim every case in 0..space.case_count { 0 <= offset(others, case) < space.case_count } by {
+    firsts_are_cases(space, axis => not names.has(axis.name))
+  }
+
   claim every a in 0..space.case_count {
     every b in 0..space.case_count {
       space.differs_only_in(names, a, b) == (offset(others, a) == offset(others, b))
