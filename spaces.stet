@@ -131,6 +131,9 @@ pub type Space { internal readonly axes: List<Axis>, pub readonly case_count: Si
   }
   claim every axis in @axes { axis.domain.has_no_repeats() }
   claim @axes.all_distinct(axis => axis.name)
+  claim every axis in @axes {
+    every other in @axes { not other.domain.has(:word(axis.name)) }
+  }
 
 Space is Equal
 
@@ -173,6 +176,11 @@ fn check_variables(variables: [Variable]) {
   }
 
   claim if succeeds { variables.all_distinct(variable => variable.name) }
+  claim if succeeds {
+    every variable in variables {
+      every other in variables { not other.domain.has(:word(variable.name)) }
+    }
+  }
 
   var names = Set<Text>()
   for variable in variables {
@@ -291,6 +299,9 @@ pub spec fn Space.declares(self, names: [Str]) -> Bool {
 
 internal fn Space.check_declared(self, names: [Str]) fails UnknownVariable {
   claim succeeds == @declares(names)
+  claim if fails UnknownVariable { name } {
+    names.has(name) and every axis in @axes { axis.name != name }
+  }
 
   for name in names {
     if not @axes.any(axis => axis.name == name) { fail UnknownVariable { name } }

@@ -76,6 +76,10 @@ test "a name has one meaning, but variables can share words" {
   expect Space([mode, Variable.flag("mode")]) fails SpaceError.repeated_name("mode")
   expect Space([mode, Variable.flag("idle")]) fails SpaceError.repeated_name("idle")
   expect Space([Variable.flag("run"), mode]) fails SpaceError.repeated_name("run")
+  expect Space([
+    mode,
+    Variable.words("x", ["a", "b", "c", "d", "mode"]),
+  ]) fails SpaceError.repeated_name("mode")
   expect Space([Variable.words("x", ["x"])]) fails SpaceError.repeated_name("x")
   expect Space([mode, Variable.flag("a"), Variable.flag("b"), mode]) fails SpaceError.repeated_name(
     "mode"

@@ -189,6 +189,7 @@ test "a missing part that would have to control the surroundings is found out" {
   case = missing_part(clock_board(), [fussy]).impossible_case(["rail"]) else panic("none was found")
   expect case.get("supply") == :number(9)
   expect fussy.impossible_case(["volts"]) fails UnknownVariable { name: "volts" }
+  expect fussy.impossible_case(["rail", "volts", "steady"]) fails UnknownVariable { name: "volts" }
 }
 
 test "viewpoints that contradict each other are found out" {
