@@ -18,6 +18,12 @@
    for no more than that needs.
 5. Merging viewpoints loses no viewpoint's promise, and invents none.
 6. A contract means what its conditions say, for every combination of values. None is overlooked.
+   Its arithmetic is exact, and a condition whose arithmetic could overflow is refused.
+7. A contract that's limited to some variables mentions no others, can replace the original, and
+   asks for no more than that needs.
+8. An impossible case is found exactly when there is one, since "none" tells a user that the part
+   can be built.
+9. A printed contract reads back as the same contract.
 
 ## Other rules that a user would notice
 - Contracts can only be used together if their spaces have the same variables, declared in the same
@@ -33,7 +39,7 @@
 - Names and words are ASCII letters, digits and underscores, don't start with a digit, and aren't
   keywords. A word can't also be a variable's name. A variable needs a value, and lists none twice.
 - A variable may be compared with a number that it can't have. Comparing two sides that have no word
-  in common is refused, as a likely slip.
+  in common is refused, as a likely slip. `x in []` is false, and its left side isn't worked out.
 - Comparisons of flags or other conditions don't chain, and they can't come before `in`.
 - A condition is refused if its parentheses nest 200 deep, if a number in it needs more than 64 bits,
   or if its arithmetic could overflow 128 bits, going by each variable's largest magnitude.

@@ -86,17 +86,35 @@ Both grow with the number of cases. `Space` refuses more than 100 million, unles
 - Composing gives the same contract in any order, and in any grouping.
 - A replacement is accepted exactly when it assumes no more and promises no less. Swapping it for a
   part gives a system that can replace the old system.
-- A refusal's case really has the fault that the refusal names.
+- A refusal's case really has the fault that the refusal names, and no earlier case has a fault.
 - The missing part, composed with the existing ones, meets the system's contract. Any other part
   does so exactly when it can replace the missing part.
 - A contract can replace a merge exactly when it can replace each viewpoint.
-- Every combination of declared values is a case, and a new contract follows its two conditions in
-  every case. Reading a condition's text and working out its value are only tested.
-- What `limited_to` returns can replace the original. That it's the least demanding, and mentions no
-  other variable, is only tested.
-- A case from `impossible_case` is forbidden whatever the outputs are. That it finds one whenever
-  there is one is only tested.
+- What `limited_to` returns can replace the original, mentions no other variable, and is the least
+  demanding contract that does both.
+- `impossible_case` finds a case exactly when there is one, and that case is forbidden whatever the
+  outputs are.
+- None of those calls panics.
+- Each combination of a space's values is exactly one case. No two variables have the same name,
+  none lists a value twice, and no word is also a variable's name.
+- `Contract(…)` accepts or refuses any text, without a hang or a panic. That leaves out running out
+  of stack, which the limit on parentheses is only tested to prevent.
+- Once its conditions have been read, a new contract follows them in every case, and their
+  arithmetic is exact and never overflows.
 
-The checks on declarations and all printed text, including `assumption()` and `promise()`, are only
-tested. Indexes and arithmetic that aren't proved safe are checked at run time. The laws are in
-proved.stet, and tests/model.tests compares the operations with the textbook definitions.
+The proofs don't cover running out of memory. The laws about several calls are in proved.stet, and
+tests/model.tests also compares the operations with the textbook definitions.
+
+## What's only tested
+- That a condition is read as the table above says, and that its comparisons and logic are worked
+  out rightly. tests/conditions.tests compares drawn conditions with meanings that are worked out
+  another way, and tests/shapes.tests does so with many variables and long lists of values.
+- That a good condition is accepted and a bad one refused, and the line and column of a mistake.
+  The proof about overflow would allow refusing too much, so tests try both sides of that limit.
+- That `Variable.words` and the like keep the values that they're given, that good declarations
+  are accepted, which names are allowed, and the limit on cases.
+- All printed text. `assumption()` and `promise()` are read back in drawn spaces of up to 1,500
+  cases, and for one contract of ten million.
+
+In printing and in making a `Space`, indexes and arithmetic that aren't proved safe are checked at
+run time.
