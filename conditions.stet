@@ -179,7 +179,6 @@ internal fn Quantity.bound(self, axes: [Axis]) -> i128? {
     :sum(terms) => {
       var bound: i128 = 0
       for at, term in terms {
-        invariant bound >= 0
         invariant every case: Size {
           values = terms.map(each => each.exact(axes, case))
           (every done in 0..at { terms[done].fits(axes, case) })
@@ -194,7 +193,6 @@ internal fn Quantity.bound(self, axes: [Axis]) -> i128? {
     :product(factors) => {
       var bound: i128 = 1
       for at, factor in factors {
-        invariant bound >= 0
         invariant every case: Size {
           values = factors.map(each => each.exact(axes, case))
           is_within(product_of(values[..at]), bound)
@@ -202,31 +200,10 @@ internal fn Quantity.bound(self, axes: [Axis]) -> i128? {
             and every count in 0..=at { is_within(product_of(values[..count]), i128.max_value()) }
         }
 
-        limit = try factor.bound(axes)
-        prove every case: Size {
-          is_within(
-            product_of(factors.map(each => each.exact(axes, case))[..at + 1]),
-            bound * limit,
-          )
-        } by {
-          product_stays_within(factors.map(each => each.exact(axes, case)), at, bound, limit)
-        }
-
-        bound = try bound.checked_mul(limit)
+        bound = try bound.checked_mul(try factor.bound(axes))
       }
 
       bound
     }
   }
-}
-
-proof fn product_stays_within(numbers: [Int], at: Int, before: Int, limit: Int) {
-  require 0 <= at < numbers.size,
-    is_within(product_of(numbers[..at]), before),
-    is_within(numbers[at], limit)
-  claim is_within(product_of(numbers[..at + 1]), before * limit)
-
-  prove product_of(numbers[..at + 1]) == product_of(numbers[..at]) * numbers[at]
-
-  product_grows(product_of(numbers[..at]).abs(), numbers[at].abs(), before, limit)
 }

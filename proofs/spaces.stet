@@ -38,8 +38,6 @@ proof fn offset_is_in_range(axes: [Axis], limit: Int, case: Size) {
   if axes.last() is some(last) {
     before = axes[..axes.size - 1]
     offset_is_in_range(before, last.stride, case)
-    prove offset(axes, case) == offset(before, case) + last.position_in(case) * last.stride
-    mul_monotonic(last.position_in(case) + 1, last.size, last.stride)
   }
 }
 
@@ -53,21 +51,17 @@ proof fn firsts_are_cases(space: Space, is_chosen: fn(Axis) -> Bool) {
   }
 }
 
-proof fn alike_cases_share_their_first(axes: [Axis], a: Size, b: Size) {
-  require look_alike(axes, a, b)
-  claim offset(axes, a) == offset(axes, b)
-}
-
 proof fn only_alike_cases_share_their_first(axes: [Axis], limit: Int, a: Size, b: Size) {
   require are_digits(axes, limit), offset(axes, a) == offset(axes, b)
   claim look_alike(axes, a, b)
 
   if axes.last() is some(last) {
     before = axes[..axes.size - 1]
+
+    // The earlier variables add less than the last one's stride, so dividing an offset by that
+    // stride gives back the last one's position, and leaves the earlier ones' offset.
     offset_is_in_range(before, last.stride, a)
     offset_is_in_range(before, last.stride, b)
-    prove offset(axes, a) == offset(before, a) + last.position_in(a) * last.stride
-    prove offset(axes, b) == offset(before, b) + last.position_in(b) * last.stride
     index_splits(last.position_in(a), offset(before, a), last.stride)
     index_splits(last.position_in(b), offset(before, b), last.stride)
     only_alike_cases_share_their_first(before, last.stride, a, b)
@@ -81,7 +75,6 @@ proof fn firsts_tell_cases_apart(space: Space, is_chosen: fn(Axis) -> Bool, a: S
 
   first_axes_are_digits(space, space.axes.size)
   some_digits_are_digits(space.axes, space.case_count, is_chosen)
-  if look_alike(chosen, a, b) { alike_cases_share_their_first(chosen, a, b) }
   if offset(chosen, a) == offset(chosen, b) {
     only_alike_cases_share_their_first(chosen, space.case_count, a, b)
   }
@@ -128,9 +121,6 @@ internal proof fn firsts_compare_the_others(space: Space, names: [Str], others: 
 proof fn dividing_twice(n: Int, first: Int, second: Int) {
   require n >= 0, first >= 1, second >= 1
   claim first * second >= 1 and n / (first * second) == n / first / second
-
-  mul_monotonic(n / first % second + 1, second, first)
-  division_is_unique(n, first * second, n / first / second, n / first % second * first + n % first)
 }
 
 // Two cases are the same if they agree on the first `count` variables, and on all that's beyond.
@@ -155,11 +145,5 @@ internal proof fn values_identify_a_case(a: Case, b: Case) {
   claim a == b
 
   values_match_positions(a.space, a.number, b.number)
-  prove every at, axis in a.space.axes {
-    axis.position_in(a.number) == axis.position_in(b.number)
-  } by {
-    prove a.values()[at] == b.values()[at]
-  }
-
   positions_identify_a_case(a.space, a.space.axes.size, a.number, b.number)
 }
