@@ -116,5 +116,5 @@ tests/model.tests also compares the operations with the textbook definitions.
 - All printed text. `assumption()` and `promise()` are read back in drawn spaces of up to 1,500
   cases, and for one contract of ten million.
 
-In printing and in making a `Space`, indexes and arithmetic that aren't proved safe are checked at
-run time.
+Where a call isn't proved free of panics, as in printing or making a `Space`, its indexes and
+arithmetic are checked at run time. Printing isn't proved to end.
