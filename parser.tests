@@ -121,6 +121,12 @@ test "either side of any comparison is refused if it could overflow" {
   }
 }
 
+test "the left side of an empty list is refused if it could overflow" {
+  expect refusal("x * 18446744073709551615 * 18446744073709551615 in []")
+    == "1: this could overflow 128 bits"
+  expect means("x * 18446744073709551615 in []", _ => false)
+}
+
 test "a variable's largest magnitude counts, whatever its sign or its place" {
   // The cube of this is the largest that fits in an i128.
   most = 5_541_191_377_756
