@@ -127,6 +127,19 @@ test "the left side of an empty list is refused if it could overflow" {
   expect means("x * 18446744073709551615 in []", _ => false)
 }
 
+test "overflow is refused in any place of a chain or a list, however short" {
+  count = each(1..=4)
+  place = each(0..count)
+  operands = List<Text>.filled_by(count, at => {
+    if at == place { "x * 18446744073709551615 * 18446744073709551615" } else { "y" }
+  })
+
+  comparison = each("0 <= {operands.join(" != ")}", "{operands[0]} in [{operands[1..].join(", ")}]")
+  text = each("", "false and ", "true or ", "not ") + comparison
+  expect refusal(text).ends_with(": this could overflow 128 bits")
+  expect refusal(text.replace(" * 18446744073709551615", "")) == "accepted"
+}
+
 test "a variable's largest magnitude counts, whatever its sign or its place" {
   // The cube of this is the largest that fits in an i128.
   most = 5_541_191_377_756
