@@ -152,6 +152,7 @@ fn Parser.membership(edit self, subject: Operand) -> Condition {
     fail @error(subject.start, "a condition can't come before 'in'")
   }
 
+  if subject.meaning is :number(_) { _ = @as_bounded_quantity(subject) }
   @expect_token("[")
   var options = List<Condition>()
   while not @input.eat_token("]") {
