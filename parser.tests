@@ -267,3 +267,25 @@ test "a long condition is read, and a deep one is refused" {
     == "201: the parentheses are nested too deeply"
   expect refusal("(".repeat(100_000)) == "201: the parentheses are nested too deeply"
 }
+
+// Printing what was read shows each of its parts, so the length stands for the memory that it
+// takes, and for the work in each case.
+fn size_when_read(space: Space, text: Str) -> Int { "{parse(space, text)}".size }
+
+test "a long sum before a long list isn't copied for each member" {
+  [short, long] = [100, 200].map(count => {
+    size_when_read(plant(), "x{" + y".repeat(count)} in [0{", 1".repeat(count)}]")
+  }) else panic("there are two")
+
+  expect long <= 2 * short
+}
+
+test "comparing two variables takes no more if they have more words" {
+  [few, many] = [3, 300].map(count => {
+    words = List.filled_by(count, at => "w{at}")
+    space = Space(["mode", "next"].map(name => Variable { name, domain: :words(words) }))
+    size_when_read(space, "mode == next")
+  }) else panic("there are two")
+
+  expect many == few
+}
