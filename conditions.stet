@@ -32,6 +32,29 @@ internal table Relation | symbol: Str {
 // One of a variable's values.
 internal data Choice { variable: Size, position: Size }
 
+// Counts the parts of a condition. Each takes a little memory, and a little work in each case.
+internal spec fn Condition.size(self) -> Int {
+  claim result >= 1
+
+  1 + match self {
+    :constant(_) | :has_value(_) => 0
+    :negation(inner) => inner.size()
+    :all_of(parts) | :any_of(parts) => parts.sum(part => part.size())
+    :same(left, right) => left.size() + right.size()
+    :compare(left, _, right) => left.size() + right.size()
+  }
+}
+
+internal spec fn Quantity.size(self) -> Int {
+  claim result >= 1
+
+  1 + match self {
+    :constant(_) | :variable(_) => 0
+    :negative(inner) => inner.size()
+    :sum(parts) | :product(parts) => parts.sum(part => part.size())
+  }
+}
+
 // Says whether the condition can be worked out in every case, with no overflow.
 internal spec fn Condition.is_safe(self, axes: [Axis]) -> Bool {
   match self {

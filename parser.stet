@@ -14,6 +14,9 @@ InvalidCondition is Shown {
   }
 }
 
+// However a condition is written, and whatever its variables are, it's in proportion to its text.
+const max_parts_per_byte = 4
+
 // A piece of the text, with the offset where it starts.
 data Operand { start: Size, meaning: Meaning }
 type Meaning = truth(Condition) | number(Quantity) | word(List<Possibility>)
@@ -36,6 +39,7 @@ internal fn parse(space: Space, text: Str) -> Condition fails InvalidCondition {
   claim terminates
   claim never panics except ["deep recursion"]
   claim if succeeds { result.is_safe(space.axes) }
+  claim if succeeds { result.size() <= max_parts_per_byte * text.size }
 
   var parser = Parser { input: scan.new(text), axes: space.axes }
   whole = parser.implication() catch TooDeep(_) {
