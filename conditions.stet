@@ -11,6 +11,7 @@ internal type Condition =
   | any_of(List<Condition>)
   | same(Condition, Condition)
   | compare(Quantity, Relation, Quantity)
+  | among(Quantity, List<Quantity>)
 
 internal type Quantity =
   | constant(u64)
@@ -42,6 +43,7 @@ internal spec fn Condition.size(self) -> Int {
     :all_of(parts) | :any_of(parts) => parts.sum(part => part.size())
     :same(left, right) => left.size() + right.size()
     :compare(left, _, right) => left.size() + right.size()
+    :among(subject, members) => subject.size() + members.sum(member => member.size())
   }
 }
 
@@ -66,6 +68,9 @@ internal spec fn Condition.is_safe(self, axes: [Axis]) -> Bool {
     :compare(left, _, right) => every case: Size {
       left.fits(axes, case) and right.fits(axes, case)
     }
+    :among(subject, members) => every case: Size {
+      subject.fits(axes, case) and every member in members { member.fits(axes, case) }
+    }
   }
 }
 
@@ -82,6 +87,10 @@ internal fn Condition.holds(self, axes: [Axis], case: Size) -> Bool {
     :same(left, right) => left.holds(axes, case) == right.holds(axes, case)
     :compare(left, relation, right) =>
       relation.holds(left.value(axes, case), right.value(axes, case))
+    :among(subject, members) => {
+      value = subject.value(axes, case)
+      members.any(member => member.value(axes, case) == value)
+    }
   }
 }
 

@@ -151,24 +151,37 @@ fn Parser.eat_relation(edit self) -> Relation? {
 fn Parser.membership(edit self, subject: Operand) -> Condition {
   proved require subject.meaning.is_safe(@axes)
 
-  // Each member gets a copy of the subject, so nested conditions here could grow exponentially.
-  if subject.meaning is :truth(_) {
-    fail @error(subject.start, "a condition can't come before 'in'")
-  }
+  match subject.meaning {
+    :truth(_) => fail @error(subject.start, "a condition can't come before 'in'")
+    :number(_) => {
+      quantity = @as_bounded_quantity(subject)
+      var members = List<Quantity>()
+      while @next_member(is_first: members.is_empty()) is some(member) {
+        members.push(@as_bounded_quantity(member))
+      }
 
-  if subject.meaning is :number(_) { _ = @as_bounded_quantity(subject) }
-  @expect_token("[")
-  var options = List<Condition>()
-  while not @input.eat_token("]") {
-    if not options.is_empty() and not @input.eat_token(",") {
-      fail @error(@token_start(), "expected ',' or ']'")
+      :among(quantity, members)
     }
+    :word(_) => {
+      var options = List<Condition>()
+      while @next_member(is_first: options.is_empty()) is some(member) {
+        options.push(@equality(subject, member))
+      }
 
-    member = @sum()
-    options.push(@relate(subject, :equal, member))
+      :any_of(options)
+    }
+  }
+}
+
+// Reads a list's next member, and the `[` or `,` before it. Returns none after the closing `]`.
+fn Parser.next_member(edit self, is_first: Bool) -> Operand? {
+  if is_first { @expect_token("[") }
+  if @input.eat_token("]") { return none }
+  if not is_first and not @input.eat_token(",") {
+    fail @error(@token_start(), "expected ',' or ']'")
   }
 
-  :any_of(options)
+  @sum()
 }
 
 fn Parser.relate(self, left: Operand, relation: Relation, right: Operand) -> Condition {
