@@ -5,13 +5,14 @@ import ./spaces { Axis }
 // Variables are referred to by their place among a space's axes.
 internal type Condition =
   | constant(Bool)
-  | has_value(Choice)
+  | flag(Size)
   | negation(Condition)
   | all_of(List<Condition>)
   | any_of(List<Condition>)
   | same(Condition, Condition)
   | compare(Quantity, Relation, Quantity)
   | among(Quantity, List<Quantity>)
+  | same_word(Word, Word)
 
 internal type Quantity =
   | constant(u64)
@@ -19,6 +20,8 @@ internal type Quantity =
   | negative(Quantity)
   | sum(List<Quantity>)
   | product(List<Quantity>)
+
+internal type Word = constant(Text) | variable(Size)
 
 // A symbol comes before any other that it starts with, since the parser takes the first that fits.
 internal table Relation | symbol: Str {
@@ -30,15 +33,12 @@ internal table Relation | symbol: Str {
   above                 | ">"
 }
 
-// One of a variable's values.
-internal data Choice { variable: Size, position: Size }
-
 // Counts the parts of a condition. Each takes a little memory, and a little work in each case.
 internal spec fn Condition.size(self) -> Int {
   claim result >= 1
 
   1 + match self {
-    :constant(_) | :has_value(_) => 0
+    :constant(_) | :flag(_) | :same_word(_, _) => 0
     :negation(inner) => inner.size()
     :all_of(parts) | :any_of(parts) => parts.sum(part => part.size())
     :same(left, right) => left.size() + right.size()
@@ -61,7 +61,7 @@ internal spec fn Quantity.size(self) -> Int {
 internal spec fn Condition.is_safe(self, axes: [Axis]) -> Bool {
   match self {
     :constant(_) => true
-    :has_value(choice) => choice.variable < axes.size
+    :flag(variable) => variable < axes.size and axes[variable].domain is :flag
     :negation(inner) => inner.is_safe(axes)
     :all_of(parts) | :any_of(parts) => every part in parts { part.is_safe(axes) }
     :same(left, right) => left.is_safe(axes) and right.is_safe(axes)
@@ -71,6 +71,7 @@ internal spec fn Condition.is_safe(self, axes: [Axis]) -> Bool {
     :among(subject, members) => every case: Size {
       subject.fits(axes, case) and every member in members { member.fits(axes, case) }
     }
+    :same_word(left, right) => left.is_safe(axes) and right.is_safe(axes)
   }
 }
 
@@ -80,7 +81,7 @@ internal fn Condition.holds(self, axes: [Axis], case: Size) -> Bool {
 
   match self {
     :constant(truth) => truth
-    :has_value(choice) => axes[choice.variable].position_in(case) == choice.position
+    :flag(variable) => axes[variable].position_in(case) == 1
     :negation(inner) => not inner.holds(axes, case)
     :all_of(parts) => parts.all(part => part.holds(axes, case))
     :any_of(parts) => parts.any(part => part.holds(axes, case))
@@ -91,6 +92,7 @@ internal fn Condition.holds(self, axes: [Axis], case: Size) -> Bool {
       value = subject.value(axes, case)
       members.any(member => member.value(axes, case) == value)
     }
+    :same_word(left, right) => left.spelling(axes, case) == right.spelling(axes, case)
   }
 }
 
@@ -103,6 +105,40 @@ fn Relation.holds(self, left: i128, right: i128) -> Bool {
     :below => left < right
     :above => left > right
   }
+}
+
+internal spec fn Word.is_safe(self, axes: [Axis]) -> Bool {
+  match self {
+    :constant(_) => true
+    :variable(variable) => variable < axes.size and axes[variable].domain is :words(_)
+  }
+}
+
+fn Word.spelling(self, axes: [Axis], case: Size) -> Str {
+  match self {
+    :constant(word) => word
+    :variable(variable) => words_of(axes[variable])[axes[variable].position_in(case)]
+  }
+}
+
+// Says whether the two have a word in common.
+internal fn Word.can_equal(self, other: Word, axes: [Axis]) -> Bool {
+  match self {
+    :constant(word) => other.can_be(word, axes)
+    :variable(variable) => words_of(axes[variable]).any(word => other.can_be(word, axes))
+  }
+}
+
+fn Word.can_be(self, word: Str, axes: [Axis]) -> Bool {
+  match self {
+    :constant(own) => own == word
+    :variable(variable) => words_of(axes[variable]).has(word)
+  }
+}
+
+fn words_of(axis: Axis) -> [Text] {
+  :words(words) = axis.domain else panic("the parser checks kinds")
+  words
 }
 
 // A quantity's value in the arithmetic of school, where numbers have no limit.

@@ -2,7 +2,7 @@
 // `implies`, `or`, `and`, `not`, the comparisons, `+` and `-`, `*`, and a minus sign.
 
 import scan
-import ./conditions { Choice, Condition, Quantity, Relation }
+import ./conditions { Condition, Quantity, Relation, Word }
 import ./spaces { Axis, Space, name_bytes }
 
 // Says what's wrong with the text of a condition, and where. Lines and columns count from 1.
@@ -19,17 +19,14 @@ const max_parts_per_byte = 4
 
 // A piece of the text, with the offset where it starts.
 data Operand { start: Size, meaning: Meaning }
-type Meaning = truth(Condition) | number(Quantity) | word(List<Possibility>)
-
-// A word that an operand can be, and when it is.
-data Possibility { word: Text, when: Condition }
+type Meaning = truth(Condition) | number(Quantity) | word(Word)
 
 // A quantity isn't checked for overflow until it's compared.
 spec fn Meaning.is_safe(self, axes: [Axis]) -> Bool {
   match self {
     :truth(condition) => condition.is_safe(axes)
     :number(quantity) => quantity.has_only_numbers(axes)
-    :word(possibilities) => every possibility in possibilities { possibility.when.is_safe(axes) }
+    :word(word) => word.is_safe(axes)
   }
 }
 
@@ -199,25 +196,15 @@ fn Parser.equality(self, left: Operand, right: Operand) -> Condition {
   match (left.meaning, right.meaning) {
     (:truth(a), :truth(b)) => :same(a, b)
     (:word(a), :word(b)) => {
-      matches = matching_words(a, b)
-
       // A word of some other variable is almost surely a slip, and would silently never match.
-      if matches.is_empty() {
+      if not a.can_equal(b, @axes) {
         fail @error(right.start, "the two sides have no word in common")
       }
 
-      :any_of(matches)
+      :same_word(a, b)
     }
     else => fail @error(right.start, "the two sides are different kinds of value")
   }
-}
-
-// Returns a condition for each word that both sides can be, which holds when they both are.
-fn matching_words(left: [Possibility], right: [Possibility]) -> List<Condition> {
-  left.filter_map(a => {
-    b = try right.first_where(b => b.word == a.word)
-    Condition.all_of([a.when, b.when])
-  })
 }
 
 fn Parser.sum(edit self) -> Operand {
@@ -293,15 +280,13 @@ fn Parser.atom(edit self) -> Operand {
 fn meaning_of(axes: [Axis], name: Str) -> Meaning? {
   if name == "true" or name == "false" { return :truth(:constant(name == "true")) }
   if axes.any(axis => axis.domain is :words(words) and words.has(name)) {
-    return :word([Possibility { word: name, when: :constant(true) }])
+    return :word(:constant(name))
   }
 
   variable = try axes.find_where(axis => axis.name == name)
   match axes[variable].domain {
-    :flag => :truth(:has_value(Choice { variable, position: 1 }))
-    :words(words) => :word(List.filled_by(words.size, position => {
-      Possibility { word: words[position], when: :has_value(Choice { variable, position }) }
-    }))
+    :flag => :truth(:flag(variable))
+    :words(_) => :word(:variable(variable))
     :range(_, _) | :numbers(_) => :number(:variable(variable))
   }
 }

@@ -61,6 +61,15 @@ test "words are compared by their spelling, and not by their place in a list" {
   expect means("mode in []", _ => false)
 }
 
+test "two variables can be compared only if they have a word in common" {
+  mode = Variable.words("mode", ["idle", "run"])
+  expect parse(Space([mode, Variable.words("next", ["park", "run"])]), "mode == next") succeeds
+  expect parse(
+    Space([mode, Variable.words("next", ["park", "stop"])]),
+    "mode == next",
+  ) fails InvalidCondition { problem: "the two sides have no word in common", .. }
+}
+
 test "conditions can be compared" {
   expect means("a == (mode == run)", r => r.a == (r.mode == "run"))
   expect means("a != b", r => r.a != r.b)
@@ -218,6 +227,8 @@ test "a mistake is refused, with its place" {
   expect refusal("x < 18446744073709551615") == "accepted"
   expect refusal("a == b != a") == "6: comparisons of conditions don't chain"
   expect refusal("(x < 1) in [a]") == "1: a condition can't come before 'in'"
+  expect refusal("park == mode") == "9: the two sides have no word in common"
+  expect refusal("idle == run") == "9: the two sides have no word in common"
   expect refusal("mode != park") == "9: the two sides have no word in common"
   expect refusal("mode in [idle, run, park]") == "21: the two sides have no word in common"
   expect refusal("x in 1") == "6: expected '['"
