@@ -30,7 +30,25 @@ spec fn Meaning.is_safe(self, axes: [Axis]) -> Bool {
   }
 }
 
+// Says whether this is in proportion to so many bytes of text. A number or a word gets half the
+// allowance, since the middle of a chain is kept twice.
+spec fn Meaning.fits_in(self, bytes: Int) -> Bool {
+  (if self is :truth(_) { 1 } else { 2 }) * @size() <= max_parts_per_byte * bytes
+}
+
+spec fn Meaning.size(self) -> Int {
+  match self {
+    :truth(condition) => condition.size()
+    :number(quantity) => quantity.size()
+    :word(_) => 1
+  }
+}
+
 type Parser { input: scan.Scanner, axes: [Axis] }
+
+spec fn Parser.bytes_since(self, earlier: Parser) -> Int {
+  earlier.input.remaining() - @input.remaining()
+}
 
 internal fn parse(space: Space, text: Str) -> Condition fails InvalidCondition {
   claim terminates
@@ -53,6 +71,7 @@ internal fn parse(space: Space, text: Str) -> Condition fails InvalidCondition {
 // `a implies b implies c` means `a implies (b implies c)`, which is `not a or not b or c`.
 fn Parser.implication(edit self) -> Operand {
   claim if succeeds { result.meaning.is_safe(@axes) }
+  claim if succeeds { result.meaning.fits_in(@bytes_since(old self)) }
   claim @input.remaining() <= old @input.remaining()
 
   max_depth 200  // Without a limit, deep parentheses would overflow the stack.
@@ -71,6 +90,7 @@ fn Parser.implication(edit self) -> Operand {
 
 fn Parser.disjunction(edit self) -> Operand {
   claim if succeeds { result.meaning.is_safe(@axes) }
+  claim if succeeds { result.meaning.fits_in(@bytes_since(old self)) }
   claim @input.remaining() <= old @input.remaining()
 
   first = @conjunction()
@@ -87,6 +107,7 @@ fn Parser.disjunction(edit self) -> Operand {
 
 fn Parser.conjunction(edit self) -> Operand {
   claim if succeeds { result.meaning.is_safe(@axes) }
+  claim if succeeds { result.meaning.fits_in(@bytes_since(old self)) }
   claim @input.remaining() <= old @input.remaining()
 
   first = @negation()
@@ -103,6 +124,7 @@ fn Parser.conjunction(edit self) -> Operand {
 
 fn Parser.negation(edit self) -> Operand {
   claim if succeeds { result.meaning.is_safe(@axes) }
+  claim if succeeds { result.meaning.fits_in(@bytes_since(old self)) }
   claim @input.remaining() <= old @input.remaining()
 
   start = @token_start()
@@ -117,12 +139,21 @@ fn Parser.negation(edit self) -> Operand {
 // Comparisons chain, so `a <= b < c` means `a <= b and b < c`.
 fn Parser.comparison(edit self) -> Operand {
   claim if succeeds { result.meaning.is_safe(@axes) }
+  claim if succeeds { result.meaning.fits_in(@bytes_since(old self)) }
   claim @input.remaining() <= old @input.remaining()
 
   var left = @sum(), links = List<Condition>()
   start = left.start
   if @eat_keyword("in") { return Operand { start, meaning: :truth(@membership(left)) } }
   while @eat_relation() is some(relation) {
+    // A number or a word may yet go into one more link.
+    invariant if links.is_empty() {
+      left.meaning.fits_in(@bytes_since(old self))
+    } else {
+      spare = if left.meaning is :truth(_) { 0 } else { left.meaning.size() }
+      1 + links.sum(link => link.size()) + spare <= max_parts_per_byte * @bytes_since(old self)
+    }
+
     // Languages disagree on what `a == b == c` means for conditions.
     if not links.is_empty() and left.meaning is :truth(_) {
       fail @error(left.start, "comparisons of conditions don't chain")
@@ -137,6 +168,8 @@ fn Parser.comparison(edit self) -> Operand {
 }
 
 fn Parser.eat_relation(edit self) -> Relation? {
+  claim @bytes_since(old self) >= if result is none { 0 } else { 1 }
+
   for relation in Relation.all {
     if @input.eat_token(relation.symbol) { return relation }
   }
@@ -183,6 +216,11 @@ fn Parser.next_member(edit self, is_first: Bool) -> Operand? {
 
 fn Parser.relate(self, left: Operand, relation: Relation, right: Operand) -> Condition {
   proved require left.meaning.is_safe(@axes), right.meaning.is_safe(@axes)
+  claim if succeeds {
+    result.size() <= 2 + left.meaning.size() + right.meaning.size()
+  }
+
+  claim if succeeds { (left.meaning is :truth(_)) == (right.meaning is :truth(_)) }
 
   if left.meaning is not :number(_) {
     if relation == :equal { return @equality(left, right) }
@@ -193,6 +231,8 @@ fn Parser.relate(self, left: Operand, relation: Relation, right: Operand) -> Con
 }
 
 fn Parser.equality(self, left: Operand, right: Operand) -> Condition {
+  proved require left.meaning.is_safe(@axes), right.meaning.is_safe(@axes)
+
   match (left.meaning, right.meaning) {
     (:truth(a), :truth(b)) => :same(a, b)
     (:word(a), :word(b)) => {
@@ -209,6 +249,7 @@ fn Parser.equality(self, left: Operand, right: Operand) -> Condition {
 
 fn Parser.sum(edit self) -> Operand {
   claim if succeeds { result.meaning.is_safe(@axes) }
+  claim if succeeds { result.meaning.fits_in(@bytes_since(old self)) }
   claim @input.remaining() <= old @input.remaining()
 
   first = @product()
@@ -231,6 +272,7 @@ fn Parser.sum(edit self) -> Operand {
 
 fn Parser.product(edit self) -> Operand {
   claim if succeeds { result.meaning.is_safe(@axes) }
+  claim if succeeds { result.meaning.fits_in(@bytes_since(old self)) }
   claim @input.remaining() <= old @input.remaining()
 
   first = @signed()
@@ -247,6 +289,7 @@ fn Parser.product(edit self) -> Operand {
 
 fn Parser.signed(edit self) -> Operand {
   claim if succeeds { result.meaning.is_safe(@axes) }
+  claim if succeeds { result.meaning.fits_in(@bytes_since(old self)) }
   claim @input.remaining() <= old @input.remaining()
 
   start = @token_start()
@@ -257,6 +300,7 @@ fn Parser.signed(edit self) -> Operand {
 
 fn Parser.atom(edit self) -> Operand {
   claim if succeeds { result.meaning.is_safe(@axes) }
+  claim if succeeds { result.meaning.fits_in(@bytes_since(old self)) }
   claim @input.remaining() <= old @input.remaining()
 
   start = @token_start()
