@@ -43,7 +43,10 @@ test "values that weren't declared make no case" {
   expect space.case_of([:flag(true)]) is none
 }
 
-test "a space with no variables has one case" { expect Space([]).case_count == 1 }
+test "a space with no variables has one case, which counts toward the limit" {
+  expect Space([]).case_count == 1 and Space([], max_cases: 1).case_count == 1
+  expect Space([], max_cases: 0) fails SpaceError.too_many_cases(0)
+}
 
 test "a name has to be writable in a condition" {
   name = each("", "2nd", "a b", "a-b", "é", "and", "or", "not", "implies", "in", "true", "false")
