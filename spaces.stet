@@ -143,6 +143,7 @@ spec fn stride_at(axes: [Axis], case_count: Int, at: Int) -> Int {
 
 pub fn Space.new(variables: [Variable], max_cases: Size = default_max_cases) -> Space
     fails SpaceError {
+  claim if succeeds { result.case_count <= max_cases }
   claim if succeeds {
     result.axes.size == variables.size and every at, variable in variables {
       result.axes[at].name == variable.name and result.axes[at].domain == variable.domain
