@@ -153,6 +153,7 @@ pub fn Space.new(variables: [Variable], max_cases: Size = default_max_cases) -> 
   check_variables(variables)
 
   var axes = List<Axis>(), case_count: Size = 1
+  if case_count > max_cases { fail SpaceError.too_many_cases(max_cases) }
   for variable in variables {
     size = variable.domain.size()
     if size == 0 { fail SpaceError.no_values(variable.name) }
