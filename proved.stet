@@ -37,6 +37,13 @@ pub proof fn replacing_a_part_is_safe(
   claim compose(after).can_replace(compose(before))
 }
 
+// Two contracts are equal exactly when each can replace the other. So "the same contract" in the
+// laws here is neither more nor less than the same meaning.
+pub proof fn equal_means_interchangeable(a: Contract, b: Contract) {
+  require a.space == b.space
+  claim (a == b) == (a.can_replace(b) and b.can_replace(a))
+}
+
 // A candidate meets the merged contract exactly when it meets each viewpoint.
 pub proof fn merging_loses_and_adds_nothing(viewpoints: [Contract], candidate: Contract) {
   require viewpoints.size > 0, all_in(candidate.space, viewpoints)

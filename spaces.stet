@@ -143,6 +143,8 @@ spec fn stride_at(axes: [Axis], case_count: Int, at: Int) -> Int {
 
 pub fn Space.new(variables: [Variable], max_cases: Size = default_max_cases) -> Space
     fails SpaceError {
+  claim terminates
+  claim never panics
   claim if succeeds { result.case_count <= max_cases }
   claim if succeeds {
     result.axes.size == variables.size and every at, variable in variables {
@@ -270,6 +272,7 @@ pub fn Space.case_of(self, values: [Value]) -> Case? {
 
 // Returns each variable's value, in the order of the variables.
 pub fn Case.values(self) -> List<Value> {
+  claim never panics
   claim result.size == @space.axes.size
     and every at, axis in @space.axes { axis.domain.has(result[at]) }
 
@@ -278,6 +281,7 @@ pub fn Case.values(self) -> List<Value> {
 
 // Returns one variable's value, or none if no variable has that name.
 pub fn Case.get(self, name: Str) -> Value? {
+  claim never panics
   claim (result is none) == every axis in @space.axes { axis.name != name }
   claim every at, axis in @space.axes {
     if axis.name == name { result == @values()[at] }
