@@ -279,6 +279,16 @@ test "a long condition is read, and a deep one is refused" {
   expect refusal("(".repeat(100_000)) == "201: the parentheses are nested too deeply"
 }
 
+test "the deepest conditions are worked out, with every operator at each level" {
+  // Where a is true, each level has to work out the next, and is its opposite.
+  logic = "(not a or a and not a != ".repeat(199) + "b" + " implies false)".repeat(199)
+  space = Space([Variable.flag("a"), Variable.flag("b"), Variable.range("x", 198, 199)])
+  expect [1, 3].map(case => parse(space, logic).holds(space.axes, Size(case))) == [true, false]
+
+  arithmetic = "0 == " + "(-1 - 1 * -".repeat(199) + "x" + ")".repeat(199)
+  expect [0, 4].map(case => parse(space, arithmetic).holds(space.axes, Size(case))) == [false, true]
+}
+
 // Printing what was read shows each of its parts, so the length stands for the memory that it
 // takes, and for the work in each case.
 fn size_when_read(space: Space, text: Str) -> Int { "{parse(space, text)}".size }

@@ -123,3 +123,16 @@ test "a contract in a drawn space means what it was told, and so does its wordin
 
   expect Contract(space, contract.assumption(), contract.promise()) == contract
 }
+
+test "a limited contract's wording can be read without the other variables" (seed: u64) {
+  var rng = random.new(seed)
+  columns = draw_columns(edit rng)
+  assumed = draw_rows(edit rng, columns)
+  promised = draw_rows(edit rng, columns)
+  variables = columns.map(column => column.variable)
+  kept = rng.sample(variables, max(variables.size - rng.between(1, 2), 0))
+  limited = Contract(Space(variables), assumed.spelled(), promised.spelled())
+    .limited_to(kept.map(variable => variable.name[..]))
+
+  expect Contract(Space(kept), limited.assumption(), limited.promise()) succeeds
+}

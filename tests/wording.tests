@@ -77,3 +77,10 @@ test "the smallest space and the largest numbers read back" {
   expect reads_back(Contract(space, "n < 0", "n > 0"))
     and reads_back(Contract(space, "true", "n > 0"))
 }
+
+test "a wording whose blocks have stopped overlapping leaves out what doesn't matter" {
+  var variables: List<Variable> = [Variable.range("x", 0, 59), Variable.range("y", 0, 59)]
+  variables.insert(each(0..=2), Variable.flag("spare"))
+  contract = Contract(Space(variables), "x <= y", "x + y <= 60")
+  expect reads_back(contract) and not "{contract}".contains("spare")
+}
