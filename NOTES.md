@@ -1,6 +1,12 @@
 # Notes
 
 ## Open questions about the spec
+- **Should a part be called possible if it can only escape its own assumption?** Here it is. Say the
+  system promises `out == 5`, a buffer promises `out == drive`, and `drive` only goes up to 3. No
+  driver will do, yet `impossible_case(["drive"])` on the missing part gives none, since a `drive`
+  that differs from `out` isn't assumed. It does find a case after `limited_to(["drive"])`. Allowing
+  only answers that keep the promise would catch this, but would also reject README.md's regulator
+  if it weren't limited. Telling the two apart takes contracts that say which variables they control.
 - **What does merging viewpoints mean when only some of their assumptions hold?** The literature has
   two answers. Here each viewpoint stays binding whenever its own assumption holds (conjunction). The
   other answer promises nothing unless all the assumptions hold, which would drop a safety promise
@@ -22,7 +28,7 @@
 7. A contract that's limited to some variables mentions no others, can replace the original, and
    asks for no more than that needs.
 8. An impossible case is found exactly when there is one, since "none" tells a user that the part
-   can be built.
+   has an allowed answer to every input.
 9. A printed contract reads back as the same contract.
 
 ## Other rules that a user would notice

@@ -58,7 +58,10 @@ demo/main.stet is a longer example. `stet build demo/main.stet -o tmp/demo` buil
 
 Contracts don't say which variables a part controls. So a missing part, a merge or an accepted
 replacement may ask for something that no real part can do, such as raising the supply voltage.
-`impossible_case` finds that out.
+`impossible_case` looks for that. It takes every variable but the outputs for an input, and allows
+an answer that makes the assumption fail. So first use `limited_to`, as above, to leave out the
+variables that depend on the part's outputs. With those left in, it may find no case for a part that
+can't be built.
 
 ## Conditions
 From the loosest binding to the tightest:

@@ -333,6 +333,9 @@ pub spec fn Contract.is_impossible(self, case: Size, outputs: [Str]) -> Bool {
 // Looks for inputs to which a part that sets only these outputs has no allowed answer. Returns a
 // case that's forbidden whatever its outputs are changed to, or none if the part always has an
 // answer.
+//
+// Careful: every other variable counts as an input, and an answer that makes the assumption fail is
+// allowed. So first use `limited_to` to leave out the variables that depend on these outputs.
 pub fn Contract.impossible_case(self, outputs: [Str]) -> Case? fails UnknownVariable {
   claim never panics
   claim succeeds == @space.declares(outputs)

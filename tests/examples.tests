@@ -192,6 +192,17 @@ test "a missing part that would have to control the surroundings is found out" {
   expect fussy.impossible_case(["rail", "volts", "steady"]) fails UnknownVariable { name: "volts" }
 }
 
+test "a part that can't reach far enough is found out once it's limited to what it can see" {
+  space = Space([Variable.range("drive", 0, 3), Variable.range("out", 0, 7)])
+  buffer = Contract(space, "true", "out == drive")
+  missing = missing_part(Contract(space, "true", "out == 5"), [buffer])
+  expect missing.limited_to(["drive"]).impossible_case(["drive"]) is not none
+
+  // Without that, `out` counts as an input, and any other `drive` escapes the assumption. NOTES.md
+  // asks whether it should.
+  expect missing.impossible_case(["drive"]) is none
+}
+
 test "viewpoints that contradict each other are found out" {
   clash = merge([regulator(), contract("supply >= 12", "rail <= 3")])
   expect clash.impossible_case(["rail", "steady"])?.get("supply") == :number(12)
