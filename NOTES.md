@@ -14,6 +14,9 @@
 - **Does a promise count where its assumption fails?** Here it doesn't. "Promises no less" compares
   what two contracts rule out, so two wordings that differ only outside the assumption are the same
   contract.
+- **How small is a small set of values?** Here only the number of cases is limited. Two variables of
+  10,000 values are accepted, but printing `x == y` for them would take about a quarter of an hour.
+  A limit on each variable would refuse such spaces, though every other call copes with them.
 
 ## Rules that must always hold
 1. Composing the same parts gives the same contract, in any order and any grouping.
@@ -30,6 +33,7 @@
 8. An impossible case is found exactly when there is one, since "none" tells a user that the part
    has an allowed answer to every input.
 9. A printed contract reads back as the same contract.
+10. The memory that a condition takes, and its work in each case, are in proportion to its text.
 
 ## Other rules that a user would notice
 - Contracts can only be used together if their spaces have the same variables, declared in the same

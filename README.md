@@ -80,13 +80,21 @@ From the loosest binding to the tightest:
 A mistake, such as a misspelled name, fails with an `InvalidCondition` that gives its line and column.
 
 ## Size
-A case is one value for each variable, and a contract takes a byte for each case. With a million
-cases a call takes some tens of milliseconds, and putting a contract into words up to a few seconds.
-Both grow with the number of cases. `Space` refuses more than 100 million, unless you pass a larger
-`max_cases`.
+A case is one value for each variable, and a contract takes a byte for each case. `Space` refuses
+more than 100 million cases, unless you pass a larger `max_cases`. With a million:
+- Most calls take some tens of milliseconds, or a few tenths of a second with twenty variables.
+- `Contract(…)` works out its conditions in every case, so its time also grows with their length.
+  One of 30 KB takes about ten seconds.
+- Putting a contract into words takes up to several seconds. The text has no arithmetic, so it can
+  be very long: the parity of twenty flags comes to 100 MB, and takes 2 GB to write. Keep a
+  contract's own conditions if you'll need to make it again.
+
+Printing also slows down as a variable gets more values. `x == y` takes a second with 1,000 values
+each, and eight times as long whenever they double.
 
 ## What's proved
 - Composing gives the same contract in any order, and in any grouping.
+- Two contracts in one space are `==` exactly when each can replace the other.
 - A replacement is accepted exactly when it assumes no more and promises no less. Swapping it for a
   part gives a system that can replace the old system.
 - A refusal's case really has the fault that the refusal names, and no earlier case has a fault.
@@ -98,10 +106,13 @@ Both grow with the number of cases. `Space` refuses more than 100 million, unles
 - `impossible_case` finds a case exactly when there is one, and that case is forbidden whatever the
   outputs are.
 - None of those calls panics.
+- `Space(…)` never hangs or panics, and makes no space with more than `max_cases` cases.
 - Each combination of a space's values is exactly one case. No two variables have the same name,
   none lists a value twice, and no word is also a variable's name.
 - `Contract(…)` accepts or refuses any text, without a hang or a panic. That leaves out running out
   of stack, which the limit on parentheses is only tested to prevent.
+- What's kept of a condition, and worked out in each case, has at most four parts for each byte of
+  its text. The time that reading it takes isn't proved.
 - Once its conditions have been read, a new contract follows them in every case, and their
   arithmetic is exact and never overflows.
 
@@ -115,9 +126,10 @@ tests/model.tests also compares the operations with the textbook definitions.
 - That a good condition is accepted and a bad one refused, and the line and column of a mistake.
   The proof about overflow would allow refusing too much, so tests try both sides of that limit.
 - That `Variable.words` and the like keep the values that they're given, that good declarations
-  are accepted, which names are allowed, and the limit on cases.
+  are accepted, up to the limit on cases, and which names are allowed.
 - All printed text. `assumption()` and `promise()` are read back in drawn spaces of up to 1,500
-  cases, and for one contract of ten million.
+  cases, and for one contract of ten million. The text of a limited contract is read without the
+  other variables.
 
-Where a call isn't proved free of panics, as in printing or making a `Space`, its indexes and
-arithmetic are checked at run time. Printing isn't proved to end.
+Where a call isn't proved free of panics, as in printing, its indexes and arithmetic are checked at
+run time. Printing isn't proved to end.
