@@ -1,22 +1,7 @@
 # Notes
 
 ## Open questions about the spec
-- **Should a part be called possible if it can only escape its own assumption?** Here it is. Say the
-  system promises `out == 5`, a buffer promises `out == drive`, and `drive` only goes up to 3. No
-  driver will do, yet `impossible_case(["drive"])` on the missing part gives none, since a `drive`
-  that differs from `out` isn't assumed. It does find a case after `limited_to(["drive"])`. Allowing
-  only answers that keep the promise would catch this, but would also reject README.md's regulator
-  if it weren't limited. Telling the two apart takes contracts that say which variables they control.
-- **What does merging viewpoints mean when only some of their assumptions hold?** The literature has
-  two answers. Here each viewpoint stays binding whenever its own assumption holds (conjunction). The
-  other answer promises nothing unless all the assumptions hold, which would drop a safety promise
-  just because a timing assumption failed.
-- **Does a promise count where its assumption fails?** Here it doesn't. "Promises no less" compares
-  what two contracts rule out, so two wordings that differ only outside the assumption are the same
-  contract.
-- **How small is a small set of values?** Here only the number of cases is limited. Two variables of
-  10,000 values are accepted, but printing `x == y` for them would take about a quarter of an hour.
-  A limit on each variable would refuse such spaces, though every other call copes with them.
+None.
 
 ## Rules that must always hold
 1. Composing the same parts gives the same contract, in any order and any grouping.
@@ -34,10 +19,33 @@
    has an allowed answer to every input.
 9. A printed contract reads back as the same contract.
 10. The memory that a condition takes, and its work in each case, are in proportion to its text.
+11. Parts from different spaces give the answers that they'd give if all had been written in their
+    joint space, so the rules above hold for them too.
+12. A subsystem can always replace its summary. The summary can replace every contract over the
+    remaining variables that the subsystem can.
+13. Renaming changes names and nothing else, so renaming back gives an equal contract.
 
 ## Other rules that a user would notice
-- Contracts can only be used together if their spaces have the same variables, declared in the same
-  way and order. Otherwise the call fails with `DifferentSpaces`.
+- Variables with the same name are one variable, and must have the same kind and the same values in
+  the same order. No space's word can be another's variable. Otherwise a call fails with that name.
+- The joint space of equal spaces is that space. Otherwise it has all their variables, in ASCII order
+  of name. It's refused if it has more than 100 million cases, and more than each space given.
+- Each call joins only the contracts that it's given. So a group of parts can be refused as too large
+  though it's accepted beside a still larger part, and an accepted replacement's extra variables can
+  clash with another part's when the two are composed.
+- If spaces can't be joined for several reasons, a name that's declared differently is reported
+  first, then a word that's also a variable, and then the size. The contracts' order doesn't matter.
+- A contract judges any case that has all of its variables, declared alike. Otherwise the call fails
+  with the first of its variables that's missing or differs.
+- Renaming applies all its pairs at once, and never renames a word. It fails with the name if an old
+  name is unknown or given twice, even in two equal pairs, or if a space would refuse the result.
+- A summary assumes a case if the original does for all values of the hidden variables, and forbids
+  it if the original does for all of them. The hidden names, and their words, are free again.
+- Renaming and hiding keep the variables' order, and never refuse a space for its size.
+- Each merged viewpoint binds wherever its own assumption holds, even if the others' don't.
+- A promise counts only where its assumption holds, so two wordings that differ only outside the
+  assumption are the same contract.
+- Only the number of cases is limited, and not one variable's values.
 - Composing or merging an empty list fails with `NoContracts`. With no existing parts, the missing
   part is the system's own contract.
 - A composition's assumption also holds wherever a part breaks its promise, since that isn't the
