@@ -173,6 +173,16 @@ pub fn Space.new(variables: [Variable], max_cases: Size = default_max_cases) -> 
   Space { axes, case_count }
 }
 
+// Returns the variables as they were declared, in order.
+pub fn Space.variables(self) -> List<Variable> {
+  claim never panics
+  claim result.size == @axes.size and every at, axis in @axes {
+    result[at].name == axis.name and result[at].domain == axis.domain
+  }
+
+  @axes.map(axis => Variable { name: axis.name, domain: axis.domain })
+}
+
 // Refuses whatever would make a condition unwritable, or give it two meanings.
 fn check_variables(variables: [Variable]) {
   claim if succeeds {

@@ -26,6 +26,17 @@ test "each combination of values is exactly one case" {
   expect numbers.size == 24 and space.case_count == 24
 }
 
+test "a space gives its variables back, in order" {
+  expect heater().variables() == [
+    Variable.flag("alarm"),
+    Variable.range("heat", -1, 1),
+    Variable.numbers("volts", [12, 5]),
+    Variable.words("mode", ["idle", "run"]),
+  ]
+
+  expect Space([]).variables().is_empty()
+}
+
 test "a case can be printed, and read by name" {
   case =
     heater().case_of([:flag(true), :number(-1), :number(5), :word("run")]) else panic("no case")
