@@ -1,16 +1,21 @@
 // Assume-guarantee contracts over a few variables with small sets of values.
 //
 // A contract is kept as its verdict on every case, and not as its wording. So two contracts are
-// equal exactly when they mean the same.
+// equal exactly when they have equal spaces and mean the same.
+//
+// Contracts from different spaces are used together in their joint space, which has all their
+// variables. A contract says the same whatever the values of the variables that it lacks.
 
 pub module
 
 import ./covers { Role }
+import ./joining { Projection, can_join, includes, is_joint, projected }
 import ./parser
 import ./spaces
 import ./wording
 
 pub type Case = spaces.Case
+pub type DifferentSpaces = joining.DifferentSpaces
 pub type Domain = spaces.Domain
 pub type InvalidCondition = parser.InvalidCondition
 pub type Space = spaces.Space
@@ -28,15 +33,6 @@ pub type Contract { pub readonly space: Space, verdicts: List<Verdict> }
 
 Contract is Equal
 
-// Contracts and cases can only be used together if their spaces are equal.
-pub data DifferentSpaces {}
-
-DifferentSpaces is Shown {
-  fn text(self) -> Text {
-    "these weren't made from the same variables, in the same order"
-  }
-}
-
 // Says whether the assumption holds in the case with this number.
 pub spec fn Contract.assumes(self, case: Int) -> Bool {
   0 <= case < @verdicts.size and @verdicts[case] != :not_assumed
@@ -52,6 +48,22 @@ pub spec fn Contract.forbids(self, case: Int) -> Bool {
 pub spec fn Contract.refines(self, other: Contract) -> Bool {
   @space == other.space and every case in 0..@space.case_count {
     (if other.assumes(case) { @assumes(case) }) and (if other.forbids(case) { @forbids(case) })
+  }
+}
+
+// These three say the same as those above, in a space that has all of the contract's variables.
+pub spec fn Contract.assumes_in(self, space: Space, case: Int) -> Bool {
+  @assumes(projected(space, @space, case))
+}
+
+pub spec fn Contract.forbids_in(self, space: Space, case: Int) -> Bool {
+  @forbids(projected(space, @space, case))
+}
+
+pub spec fn Contract.refines_in(self, space: Space, other: Contract) -> Bool {
+  every case in 0..space.case_count {
+    (if other.assumes_in(space, case) { @assumes_in(space, case) })
+      and (if other.forbids_in(space, case) { @forbids_in(space, case) })
   }
 }
 
@@ -79,16 +91,38 @@ pub fn Contract.new(space: Space, assume: Str, promise: Str) -> Contract fails I
   Contract { space, verdicts }
 }
 
+// Judges any case that has all of this contract's variables, declared alike.
 pub fn Contract.verdict(self, case: Case) -> Verdict fails DifferentSpaces {
   claim never panics
-  claim fails == (case.space != @space)
+  claim succeeds == includes(case.space, @space)
   claim if succeeds {
-    (result != :not_assumed) == @assumes(case.number)
-      and (result == :broken) == @forbids(case.number)
+    (result != :not_assumed) == @assumes_in(case.space, case.number)
+      and (result == :broken) == @forbids_in(case.space, case.number)
   }
 
-  if case.space != @space { fail DifferentSpaces {} }
-  @verdicts[case.number]
+  if case.space == @space { return @verdicts[case.number] }
+  joining.check_includes(case.space, @space)
+  @view_from(case.space).at(case.number)
+}
+
+// A verdict for each case of some space. Calls within one space read their contracts directly,
+// which is several times as fast as going through a View.
+trait Table { at(self, case: Size) -> Verdict }
+
+Contract is Table {
+  fn at(self, case: Size) -> Verdict { @verdicts[case] }
+}
+
+// A contract as if it had been written in a wider space. It's read in place, since a table for each
+// part would take a byte for each of that space's cases.
+type View { verdicts: [Verdict], projection: Projection }
+
+fn Contract.view_from(self, space: Space) -> View {
+  View { verdicts: @verdicts, projection: Projection(space, @space) }
+}
+
+View is Table {
+  fn at(self, case: Size) -> Verdict { @verdicts[@projection.inner_case(case)] }
 }
 
 // Returns the assumption as a condition. It's worked out from the contract's meaning, and so may
@@ -133,31 +167,48 @@ Refusal is Shown {
   }
 }
 
-// Returns a case that shows why this contract can't replace the original, or none if it can.
+// Returns a case of the joint space that shows why this contract can't replace the original, or
+// none if it can.
 pub fn Contract.why_not_replace(self, original: Contract) -> Refusal? fails DifferentSpaces {
   claim never panics
-  claim fails == (@space != original.space)
-  claim if succeeds { (result is none) == @refines(original) }
+  claim succeeds == can_join([@space, original.space])
+  claim if succeeds {
+    every space: Space {
+      if includes(space, @space) and includes(space, original.space) {
+        (result is none) == @refines_in(space, original)
+      }
+    }
+  }
+
   claim if succeeds and result is some(refusal) {
+    space = refusal.case.space
     case = refusal.case.number
-    refusal.case.space == @space and match refusal.fault {
-      :assumes_more => original.assumes(case) and not @assumes(case)
-      :promises_less => original.forbids(case) and not @forbids(case) and @assumes(case)
+    is_joint(space, [@space, original.space]) and match refusal.fault {
+      :assumes_more => original.assumes_in(space, case) and not @assumes_in(space, case)
+      :promises_less => original.forbids_in(space, case)
+        and not @forbids_in(space, case)
+        and @assumes_in(space, case)
     }
   }
 
   // It's the first faulty case.
   claim if succeeds and result is some(refusal) {
+    space = refusal.case.space
     every case in 0..refusal.case.number {
-      (if original.assumes(case) { @assumes(case) })
-        and (if original.forbids(case) { @forbids(case) })
+      (if original.assumes_in(space, case) { @assumes_in(space, case) })
+        and (if original.forbids_in(space, case) { @forbids_in(space, case) })
     }
   }
 
-  if @space != original.space { fail DifferentSpaces {} }
-  for case, verdict in @verdicts {
-    if fault_of(verdict, original.verdicts[case]) is some(fault) {
-      return Refusal { fault, case: @space.case_at(case) }
+  if @space == original.space { return first_refusal(@space, self, original) }
+  space = joining.union([@space, original.space])
+  first_refusal(space, @view_from(space), original.view_from(space))
+}
+
+fn first_refusal<T: Table>(space: Space, candidate: T, original: T) -> Refusal? {
+  for case in 0..space.case_count {
+    if fault_of(candidate.at(case), original.at(case)) is some(fault) {
+      return Refusal { fault, case: space.case_at(case) }
     }
   }
 
@@ -173,8 +224,15 @@ table fault_of(candidate: Verdict, original: Verdict) -> Fault? {
 // Says whether this contract assumes no more than the original, and promises no less.
 pub fn Contract.can_replace(self, original: Contract) -> Bool fails DifferentSpaces {
   claim never panics
-  claim fails == (@space != original.space)
-  claim if succeeds { result == @refines(original) }
+  claim succeeds == can_join([@space, original.space])
+  claim if @space == original.space { succeeds and result == @refines(original) }
+  claim if succeeds {
+    every space: Space {
+      if includes(space, @space) and includes(space, original.space) {
+        result == @refines_in(space, original)
+      }
+    }
+  }
 
   @why_not_replace(original) is none
 }
@@ -186,6 +244,10 @@ NoContracts is Shown {
   fn text(self) -> Text { "there are no contracts to combine" }
 }
 
+pub spec fn spaces_of(contracts: [Contract]) -> [Space] {
+  contracts.map(contract => contract.space)
+}
+
 pub spec fn all_in(space: Space, contracts: [Contract]) -> Bool {
   every contract in contracts { contract.space == space }
 }
@@ -194,77 +256,94 @@ pub spec fn all_in(space: Space, contracts: [Contract]) -> Bool {
 // assumes what they assume, apart from what their own promises take care of.
 pub fn compose(parts: [Contract]) -> Contract fails NoContracts | DifferentSpaces {
   claim never panics
-  claim succeeds == (parts.size > 0 and all_in(parts[0].space, parts))
+  claim succeeds == (parts.size > 0 and can_join(spaces_of(parts)))
+  claim if succeeds { is_joint(result.space, spaces_of(parts)) }
   claim if succeeds {
-    all_in(result.space, parts) and every case in 0..result.space.case_count {
-      is_forbidden = any part in parts { part.forbids(case) }
-      is_assumed = every part in parts { part.assumes(case) }
+    every case in 0..result.space.case_count {
+      is_forbidden = any part in parts { part.forbids_in(result.space, case) }
+      is_assumed = every part in parts { part.assumes_in(result.space, case) }
       result.forbids(case) == is_forbidden and result.assumes(case) == (is_assumed or is_forbidden)
     }
   }
 
-  space = common_space(parts)
+  first = parts.first() else fail NoContracts {}
+  if are_in(first.space, parts) { return composed(first.space, parts) }
+  space = joining.union(parts.map(part => part.space))
+  composed(space, parts.map(part => part.view_from(space)))
+}
+
+fn composed<T: Table>(space: Space, parts: [T]) -> Contract {
   verdicts = List<Verdict>.filled_by(space.case_count, case => composed_verdict(parts, case))
   Contract { space, verdicts }
 }
 
-fn composed_verdict(parts: [Contract], case: Size) -> Verdict {
-  if parts.any(part => part.verdicts[case] == :broken) { return :broken }
-  if parts.all(part => part.verdicts[case] == :kept) { :kept } else { :not_assumed }
+fn composed_verdict<T: Table>(parts: [T], case: Size) -> Verdict {
+  if parts.any(part => part.at(case) == :broken) { return :broken }
+  if parts.all(part => part.at(case) == :kept) { :kept } else { :not_assumed }
 }
 
 // Returns one contract for a part that has to meet all of these. Each viewpoint stays binding
 // wherever its own assumption holds, even if the others' assumptions don't.
 pub fn merge(viewpoints: [Contract]) -> Contract fails NoContracts | DifferentSpaces {
   claim never panics
-  claim succeeds == (viewpoints.size > 0 and all_in(viewpoints[0].space, viewpoints))
+  claim succeeds == (viewpoints.size > 0 and can_join(spaces_of(viewpoints)))
+  claim if succeeds { is_joint(result.space, spaces_of(viewpoints)) }
   claim if succeeds {
-    all_in(result.space, viewpoints) and every case in 0..result.space.case_count {
-      is_forbidden = any viewpoint in viewpoints { viewpoint.forbids(case) }
-      is_assumed = any viewpoint in viewpoints { viewpoint.assumes(case) }
+    every case in 0..result.space.case_count {
+      is_forbidden = any viewpoint in viewpoints { viewpoint.forbids_in(result.space, case) }
+      is_assumed = any viewpoint in viewpoints { viewpoint.assumes_in(result.space, case) }
       result.forbids(case) == is_forbidden and result.assumes(case) == is_assumed
     }
   }
 
-  space = common_space(viewpoints)
+  first = viewpoints.first() else fail NoContracts {}
+  if are_in(first.space, viewpoints) { return merged(first.space, viewpoints) }
+  space = joining.union(viewpoints.map(viewpoint => viewpoint.space))
+  merged(space, viewpoints.map(viewpoint => viewpoint.view_from(space)))
+}
+
+fn merged<T: Table>(space: Space, viewpoints: [T]) -> Contract {
   verdicts = List<Verdict>.filled_by(space.case_count, case => {
-    if viewpoints.any(viewpoint => viewpoint.verdicts[case] == :broken) { return :broken }
-    if viewpoints.any(viewpoint => viewpoint.verdicts[case] == :kept) {
-      :kept
-    } else {
-      :not_assumed
-    }
+    if viewpoints.any(viewpoint => viewpoint.at(case) == :broken) { return :broken }
+    if viewpoints.any(viewpoint => viewpoint.at(case) == :kept) { :kept } else { :not_assumed }
   })
 
   Contract { space, verdicts }
 }
 
-fn common_space(contracts: [Contract]) -> Space {
-  first = contracts.first() else fail NoContracts {}
-  if contracts.any(contract => contract.space != first.space) { fail DifferentSpaces {} }
-  first.space
+fn are_in(space: Space, contracts: [Contract]) -> Bool {
+  contracts.all(contract => contract.space == space)
 }
 
 // Returns the least demanding contract for one more part, such that it and the existing parts meet
 // the system's contract. This is known as the quotient.
 pub fn missing_part(system: Contract, existing: [Contract]) -> Contract fails DifferentSpaces {
   claim never panics
-  claim succeeds == all_in(system.space, existing)
+  claim succeeds == can_join([system.space] + spaces_of(existing))
+  claim if succeeds { is_joint(result.space, [system.space] + spaces_of(existing)) }
   claim if succeeds {
-    result.space == system.space and every case in 0..system.space.case_count {
-      is_needed = system.assumes(case) and every part in existing { not part.forbids(case) }
-      lets_a_part_down = any part in existing { not part.assumes(case) }
+    space = result.space
+    every case in 0..space.case_count {
+      is_needed = system.assumes_in(space, case)
+        and every part in existing { not part.forbids_in(space, case) }
+      lets_a_part_down = any part in existing { not part.assumes_in(space, case) }
       result.assumes(case) == is_needed
-        and result.forbids(case) == (is_needed and (system.forbids(case) or lets_a_part_down))
+        and result.forbids(case)
+          == (is_needed and (system.forbids_in(space, case) or lets_a_part_down))
     }
   }
 
-  if existing.any(part => part.space != system.space) { fail DifferentSpaces {} }
-  verdicts = List<Verdict>.filled_by(system.space.case_count, case => {
-    missing_verdict(system.verdicts[case], composed_verdict(existing, case))
+  if are_in(system.space, existing) { return quotient(system.space, system, existing) }
+  space = joining.union([system.space] + existing.map(part => part.space))
+  quotient(space, system.view_from(space), existing.map(part => part.view_from(space)))
+}
+
+fn quotient<T: Table>(space: Space, system: T, existing: [T]) -> Contract {
+  verdicts = List<Verdict>.filled_by(space.case_count, case => {
+    missing_verdict(system.at(case), composed_verdict(existing, case))
   })
 
-  Contract { space: system.space, verdicts }
+  Contract { space, verdicts }
 }
 
 table missing_verdict(system: Verdict, existing: Verdict) -> Verdict {

@@ -123,7 +123,7 @@ SpaceError is Shown {
   }
 }
 
-// All the variables of one system.
+// The variables of one part, or of a system.
 pub type Space { internal readonly axes: List<Axis>, pub readonly case_count: Size }
   claim every at in 0..=@axes.size {
     stride_at(@axes, @case_count, at)
@@ -305,6 +305,10 @@ pub data UnknownVariable { name: Text }
 
 UnknownVariable is Shown {
   fn text(self) -> Text { "there's no variable named '{@name}'" }
+}
+
+pub spec fn Space.has(self, name: Str, domain: Domain) -> Bool {
+  any axis in @axes { axis.name == name and axis.domain == domain }
 }
 
 pub spec fn Space.declares(self, names: [Str]) -> Bool {

@@ -89,9 +89,9 @@ test "spaces of the same size aren't confused" {
   a = Contract(Space([Variable.flag("a")]), "true", "a")
   b = Contract(Space([Variable.flag("b")]), "true", "b")
   expect a != b
-  expect a.can_replace(b) fails DifferentSpaces {}
+  expect refusal(a, b) == "it promises less: only the original rules out a = true, b = false"
   case = b.space.case_of([:flag(true)]) else panic("no such case")
-  expect a.verdict(case) fails DifferentSpaces {}
+  expect a.verdict(case) fails DifferentSpaces.missing("a")
 }
 
 test "spaces differ if their variables' order, values or kinds do" {
@@ -107,7 +107,11 @@ test "spaces differ if their variables' order, values or kinds do" {
   ours = Contract(Space([a, n]), "true", "true")
   theirs = Contract(Space(variables), "true", "true")
   expect ours != theirs
-  expect ours.why_not_replace(theirs) fails DifferentSpaces {}
+  if variables.has(n) {
+    expect ours.why_not_replace(theirs) is none
+  } else {
+    expect ours.why_not_replace(theirs) fails DifferentSpaces.declared_differently("n")
+  }
 
   // The limit on cases is no part of a space.
   expect ours == Contract(Space([a, n], max_cases: 4), "true", "true")
@@ -134,10 +138,17 @@ test "two parts that each wait for the other promise nothing outright" {
   expect not circle.can_replace(contract("true", "steady"))
 }
 
-test "composing needs contracts, and all in one space" {
+// Rewrites a contract with the board's variables in order of name, as a joint space has them.
+fn sorted(original: Contract) -> Contract {
+  space =
+    Space([Variable.range("rail", 0, 7), Variable.flag("steady"), Variable.range("supply", 0, 15)])
+  Contract(space, original.assumption(), original.promise())
+}
+
+test "composing needs contracts" {
   expect compose([regulator()]) == regulator()
   expect compose([]) fails NoContracts {}
-  expect compose([regulator(), Contract(Space([]), "true", "true")]) fails DifferentSpaces {}
+  expect compose([regulator(), Contract(Space([]), "true", "true")]) == sorted(regulator())
 }
 
 test "each merged viewpoint binds by itself" {
@@ -147,9 +158,10 @@ test "each merged viewpoint binds by itself" {
   expect both.can_replace(regulator()) and both.can_replace(safety)
 }
 
-test "merging needs contracts, and all in one space" {
+test "merging needs contracts" {
   expect merge([]) fails NoContracts {}
-  expect merge([regulator(), Contract(Space([]), "true", "true")]) fails DifferentSpaces {}
+  expect merge([regulator(), Contract(Space([]), "true", "true")])
+    == sorted(contract("true", "9 <= supply <= 12 implies rail == 5"))
 }
 
 fn clock_board() -> Contract { contract("9 <= supply <= 12", "steady") }
@@ -170,7 +182,7 @@ test "with no parts all is missing, and with enough of them nothing is" {
   expect missing_part(clock_board(), []) == clock_board()
   expect contract("true", "true")
     .can_replace(missing_part(clock_board(), [regulator(), oscillator()]))
-  expect missing_part(clock_board(), [Contract(Space([]), "true", "true")]) fails DifferentSpaces {}
+  expect missing_part(clock_board(), [Contract(Space([]), "true", "true")]) == sorted(clock_board())
 }
 
 test "a missing part can be limited to the variables that it's connected to" {

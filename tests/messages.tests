@@ -39,5 +39,13 @@ test "a bad condition is quoted, with the line and the column of its mistake" {
 test "the other failures say what's wrong" {
   expect "{UnknownVariable { name: "glwo" }}" == "there's no variable named 'glwo'"
   expect "{NoContracts {}}" == "there are no contracts to combine"
-  expect "{DifferentSpaces {}}" == "these weren't made from the same variables, in the same order"
+}
+
+test "spaces that don't fit say why" {
+  expect "{DifferentSpaces.missing("on")}" == "the case has no variable named 'on'"
+  expect "{DifferentSpaces.declared_differently("on")}" == "'on' is declared in two different ways"
+  expect "{DifferentSpaces.word_and_variable("on")}"
+    == "'on' is a word in one space, and a variable in another"
+  expect "{DifferentSpaces.too_many_cases(8)}"
+    == "together, the variables have more than 8 combinations"
 }

@@ -1,0 +1,112 @@
+// Worked examples in which each part declares only its own variables.
+
+import contracts { Contract, DifferentSpaces, Space, Variable, compose, merge, missing_part }
+
+fn supply() -> Variable { Variable.range("supply", 0, 15) }
+fn rail() -> Variable { Variable.range("rail", 0, 7) }
+fn steady() -> Variable { Variable.flag("steady") }
+
+fn regulator() -> Contract {
+  Contract(Space([supply(), rail()]), "9 <= supply <= 12", "rail == 5")
+}
+
+fn cheaper() -> Contract {
+  Contract(Space([supply(), rail()]), "supply >= 10", "rail == 5")
+}
+
+fn oscillator() -> Contract { Contract(Space([steady(), rail()]), "rail == 5", "steady") }
+
+fn board() -> Contract {
+  Contract(Space([supply(), steady()]), "9 <= supply <= 12", "steady")
+}
+
+fn names(contract: Contract) -> List<Text> { contract.space.variables().map(each => each.name) }
+
+test "parts are wired together by name" {
+  system = compose([regulator(), oscillator()])
+  expect system == compose([oscillator(), regulator()])
+  expect system.space.variables() == [rail(), steady(), supply()]
+  expect system.can_replace(board())
+}
+
+test "a refusal's case is in the joint space, and can be put to each part" {
+  first = cheaper().why_not_replace(regulator()) else panic("it was accepted")
+  expect "{first}" == "it assumes more: only the original covers supply = 9, rail = 0"
+  expect board().verdict(first.case) fails DifferentSpaces.missing("steady")
+
+  second = compose([cheaper(), oscillator()]).why_not_replace(board()) else panic("it was accepted")
+  expect "{second}"
+    == "it assumes more: only the original covers rail = 0, steady = false, supply = 9"
+  expect cheaper().verdict(second.case) == :not_assumed
+  expect oscillator().verdict(second.case) == :not_assumed
+  expect board().verdict(second.case) == :broken
+}
+
+test "a case is refused if it declares a variable differently" {
+  other = each(Variable.range("rail", 0, 5), Variable.numbers("rail", [0, 1, 2, 3, 4, 5, 6, 7]))
+  case = Space([supply(), other]).case_of([:number(9), :number(5)]) else panic("no such case")
+  expect regulator().verdict(case) fails DifferentSpaces.declared_differently("rail")
+}
+
+test "viewpoints with their own variables can contradict each other" {
+  cooling = Contract(Space([Variable.flag("hot"), Variable.flag("fan")]), "hot", "fan")
+  quiet = Contract(Space([Variable.flag("night"), Variable.flag("fan")]), "night", "not fan")
+  both = merge([cooling, quiet])
+  expect names(both) == ["fan", "hot", "night"]
+  expect "{both.impossible_case(["fan"]) else panic("none was found")}"
+    == "fan = false, hot = true, night = true"
+}
+
+fn over(variables: [Variable]) -> Contract { Contract(Space(variables), "true", "true") }
+
+fn expect_no_join(a: Contract, b: Contract, problem: DifferentSpaces) {
+  for (first, second) in [(a, b), (b, a)] {
+    expect compose([first, second]) fails DifferentSpaces(problem)
+    expect merge([first, first, second]) fails DifferentSpaces(problem)
+    expect first.why_not_replace(second) fails problem
+    expect first.can_replace(second) fails problem
+    expect missing_part(first, [second]) fails problem
+    expect missing_part(over([]), [first, second]) fails problem
+  }
+}
+
+test "a shared name has to be declared alike" {
+  other = each(
+    Variable.range("rail", 0, 5),
+    Variable.range("rail", 1, 8),
+    Variable.numbers("rail", [0, 1, 2, 3, 4, 5, 6, 7]),
+    Variable.flag("rail"),
+  )
+
+  expect_no_join(regulator(), over([other]), :declared_differently("rail"))
+}
+
+test "shared words keep their order, and can't be another space's variables" {
+  machine = over([Variable.words("mode", ["idle", "run"])])
+  expect_no_join(
+    machine,
+    over([Variable.words("mode", ["run", "idle"])]),
+    :declared_differently("mode"),
+  )
+  expect_no_join(machine, over([Variable.flag("idle")]), :word_and_variable("idle"))
+  expect names(compose([machine, over([Variable.words("next", ["run", "idle"])])]))
+    == ["mode", "next"]
+}
+
+fn digits(prefix: Str, count: Size) -> List<Variable> {
+  List.filled_by(count, at => Variable.range("{prefix}{at}", 0, 9))
+}
+
+test "a joint space with too many cases is refused, though a bad name is reported first" {
+  expect_no_join(over(digits("a", 5)), over(digits("b", 4)), :too_many_cases(100_000_000))
+
+  // This many cases wouldn't fit in 64 bits.
+  expect compose(digits("a", 30).map(digit => over([digit]))) fails DifferentSpaces.too_many_cases(
+    100_000_000
+  )
+
+  ours = over(digits("a", 5) + [Variable.words("z", ["idle"])])
+  idle = Variable.flag("idle")
+  expect_no_join(ours, over(digits("b", 4) + [idle]), :word_and_variable("idle"))
+  expect_no_join(ours, over([idle, Variable.flag("z")]), :declared_differently("z"))
+}
