@@ -1,0 +1,104 @@
+// Draws parts that each have some of six variables, in any order, and compares them with the same
+// conditions written in one space.
+
+import contracts { Contract, Space, Value, Variable, compose, merge, missing_part }
+import random { Rng }
+
+data Column { variable: Variable, values: List<Value> }
+
+// These are in ASCII order of name, which isn't a dictionary's order, or that of their numbers.
+fn all_columns() -> List<Column> {
+  [
+    Column { variable: Variable.range("Z", -1, 1), values: [:number(-1), :number(0), :number(1)] },
+    Column { variable: Variable.flag("_b"), values: [:flag(false), :flag(true)] },
+    Column { variable: Variable.words("a", ["up", "down"]), values: [:word("up"), :word("down")] },
+    Column { variable: Variable.range("a10", 4, 4), values: [:number(4)] },
+    Column {
+      variable: Variable.numbers("a2", [7, 2, 5]),
+      values: [:number(7), :number(2), :number(5)],
+    },
+    Column { variable: Variable.flag("b"), values: [:flag(false), :flag(true)] },
+  ]
+}
+
+fn space_of(columns: [Column]) -> Space { Space(columns.map(column => column.variable)) }
+
+// Gives a condition for each combination of values, which holds in that one alone.
+fn combinations(columns: [Column]) -> List<Text> {
+  var rows: List<Text> = ["true"]
+  for column in columns {
+    rows = rows.flat_map(
+      row => column.values.map(value => "{row} and {column.variable.name} == {value}")
+    )
+  }
+
+  rows
+}
+
+data Part { columns: List<Column>, assume: Text, promise: Text }
+
+fn draw_condition(edit rng: Rng, columns: [Column]) -> Text {
+  chance = [0.1, 0.5, 0.9, 1.0][rng.below(4)]
+  var condition = "false"
+  for row in combinations(columns) {
+    if rng.chance(chance) { condition.add(" or {row}") }
+  }
+
+  condition
+}
+
+fn draw_part(edit rng: Rng) -> Part {
+  var columns = rng.sample(all_columns(), rng.between(0, 5))
+  rng.shuffle(edit columns)
+  assume = draw_condition(edit rng, columns)
+  promise = draw_condition(edit rng, columns)
+  Part { columns, assume, promise }
+}
+
+fn Part.written_in(self, space: Space) -> Contract { Contract(space, @assume, @promise) }
+fn Part.alone(self) -> Contract { @written_in(space_of(@columns)) }
+
+fn joint_space(parts: [Part]) -> Space {
+  if parts.all(part => part.columns == parts[0].columns) { return space_of(parts[0].columns) }
+  space_of(all_columns().filter(column => parts.any(part => part.columns.has(column))))
+}
+
+test "separate parts combine as they would if they were written in the joint space" (seed: u64) {
+  var rng = random.new(seed)
+  parts = List.filled_by(rng.between(1, 4), _ => draw_part(edit rng))
+  separate = parts.map(part => part.alone())
+  together = parts.map(part => part.written_in(joint_space(parts)))
+
+  expect compose(separate) == compose(together)
+  expect merge(separate) == merge(together)
+  expect missing_part(separate[0], separate[1..]) == missing_part(together[0], together[1..])
+
+  expect compose(separate.reversed()) == compose(separate)
+  expect compose(separate.chunks(2).map(group => compose(group))) == compose(separate)
+  expect compose(separate[1..] + [missing_part(separate[0], separate[1..])])
+    .can_replace(separate[0])
+}
+
+test "a replacement is judged as it would be in the joint space" (seed: u64) {
+  var rng = random.new(seed)
+  candidate = draw_part(edit rng)
+  original = draw_part(edit rng)
+  space = joint_space([candidate, original])
+  refusal = candidate.written_in(space).why_not_replace(original.written_in(space))
+  expect candidate.alone().why_not_replace(original.alone()) == refusal
+  expect candidate.alone().can_replace(original.alone()) == (refusal is none)
+}
+
+test "a part judges a wider case as it would if it had those variables" (seed: u64) {
+  var rng = random.new(seed)
+  part = draw_part(edit rng)
+  var columns = all_columns()
+  rng.shuffle(edit columns)
+  space = space_of(columns)
+  (alone, wide) = (part.alone(), part.written_in(space))
+  for _ in 0..20 {
+    values = columns.map(column => column.values[rng.below(column.values.size)])
+    case = space.case_of(values) else panic("these values were declared")
+    expect alone.verdict(case) == wide.verdict(case)
+  }
+}
