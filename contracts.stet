@@ -18,6 +18,7 @@ pub type Case = spaces.Case
 pub type DifferentSpaces = joining.DifferentSpaces
 pub type Domain = spaces.Domain
 pub type InvalidCondition = parser.InvalidCondition
+pub type RenamedTwice = spaces.RenamedTwice
 pub type Space = spaces.Space
 pub type SpaceError = spaces.SpaceError
 pub type UnknownVariable = spaces.UnknownVariable
@@ -352,6 +353,19 @@ table missing_verdict(system: Verdict, existing: Verdict) -> Verdict {
   :broken      | _            => :broken
   :kept        | :not_assumed => :broken  // The new part has to supply what an existing one assumes.
   :kept        | :kept        => :kept
+}
+
+// Returns the same contract under new names. Each pair has an old name and then a new one. They all
+// apply at once, so two names can swap.
+pub fn Contract.renamed(self, pairs: [(Str, Str)]) -> Contract
+    fails UnknownVariable | RenamedTwice | SpaceError {
+  claim if succeeds {
+    every case in 0..@space.case_count {
+      result.assumes(case) == @assumes(case) and result.forbids(case) == @forbids(case)
+    }
+  }
+
+  Contract { space: @space.renamed(pairs), verdicts: @verdicts }
 }
 
 // Says whether the contract treats two cases alike whenever they agree on these variables.

@@ -328,6 +328,29 @@ internal fn Space.check_declared(self, names: [Str]) fails UnknownVariable {
   }
 }
 
+pub data RenamedTwice { name: Text }
+
+RenamedTwice is Shown {
+  fn text(self) -> Text { "'{@name}' is renamed twice" }
+}
+
+// Returns a name's replacement among these pairs of an old and a new name, or else the name itself.
+fn new_name(pairs: [(Str, Str)], name: Str) -> Str {
+  pair = pairs.first_where(pair => pair.0 == name) else return name
+  pair.1
+}
+
+internal fn Space.renamed(self, pairs: [(Str, Str)]) -> Space {
+  old_names = pairs.map(pair => pair.0)
+  @check_declared(old_names)
+  for at, name in old_names {
+    if old_names[..at].has(name) { fail RenamedTwice { name } }
+  }
+
+  variables = @axes.map(axis => Variable { name: new_name(pairs, axis.name), domain: axis.domain })
+  Space(variables, max_cases: @case_count)
+}
+
 // Says whether two cases give the named variables the same values.
 pub spec fn Space.agrees_on(self, names: [Str], a: Size, b: Size) -> Bool {
   every axis in @axes {

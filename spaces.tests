@@ -119,3 +119,8 @@ test "the limit on cases is exact, and can be changed" {
   widest = Variable.range("x", Int.min_value(), Int.max_value())
   expect Space([widest]) fails SpaceError.too_many_cases(default_max_cases)
 }
+
+test "a space that's beyond the default limit can be renamed" {
+  large = Space([Variable.range("x", 1, 200_000_000)], max_cases: 200_000_000)
+  expect large.renamed([("x", "y")]).variables() == [Variable.range("y", 1, 200_000_000)]
+}

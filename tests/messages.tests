@@ -1,6 +1,8 @@
 // What a caller's users see when a failure is printed.
 
-import contracts { Contract, DifferentSpaces, NoContracts, Space, UnknownVariable, Variable }
+import contracts {
+  Contract, DifferentSpaces, NoContracts, RenamedTwice, Space, UnknownVariable, Variable,
+}
 
 fn lamp() -> Space { Space([Variable.flag("on"), Variable.range("glow", 0, 3)]) }
 
@@ -38,6 +40,7 @@ test "a bad condition is quoted, with the line and the column of its mistake" {
 
 test "the other failures say what's wrong" {
   expect "{UnknownVariable { name: "glwo" }}" == "there's no variable named 'glwo'"
+  expect "{RenamedTwice { name: "glow" }}" == "'glow' is renamed twice"
   expect "{NoContracts {}}" == "there are no contracts to combine"
 }
 

@@ -1,6 +1,9 @@
 // Worked examples in which each part declares only its own variables.
 
-import contracts { Contract, DifferentSpaces, Space, Variable, compose, merge, missing_part }
+import contracts {
+  Contract, DifferentSpaces, RenamedTwice, Space, SpaceError, UnknownVariable, Variable, compose,
+  merge, missing_part,
+}
 
 fn supply() -> Variable { Variable.range("supply", 0, 15) }
 fn rail() -> Variable { Variable.range("rail", 0, 7) }
@@ -109,4 +112,39 @@ test "a joint space with too many cases is refused, though a bad name is reporte
   idle = Variable.flag("idle")
   expect_no_join(ours, over(digits("b", 4) + [idle]), :word_and_variable("idle"))
   expect_no_join(ours, over([idle, Variable.flag("z")]), :declared_differently("z"))
+}
+
+fn fifties(first: Str, second: Str) -> Space {
+  Space([Variable.range(first, 0, 49), Variable.range(second, 0, 49)])
+}
+
+fn stage() -> Contract { Contract(fifties("x", "y"), "x <= 48", "y == x + 1") }
+
+test "renaming applies all its pairs at once, and keeps each variable's place" {
+  expect stage().renamed([("x", "y"), ("y", "x")])
+    == Contract(fifties("y", "x"), "y <= 48", "x == y + 1")
+  expect stage().renamed([("x", "y"), ("y", "a")])
+    == Contract(fifties("y", "a"), "y <= 48", "a == y + 1")
+  expect stage().renamed([]) == stage() and stage().renamed([("x", "x")]) == stage()
+}
+
+test "an old name has to be known, and given once" {
+  expect stage().renamed([("z", "w")]) fails UnknownVariable { name: "z" }
+  expect stage().renamed([("x", "z"), ("z", "w")]) fails UnknownVariable { name: "z" }
+  expect stage().renamed([("x", "a"), ("y", "b"), ("x", each("a", "c"))]) fails RenamedTwice {
+    name: "x",
+  }
+}
+
+test "a new name has to be one that a space would accept" {
+  expect stage().renamed([("x", "y")]) fails SpaceError.repeated_name("y")
+  expect stage().renamed([("x", "a"), ("y", "a")]) fails SpaceError.repeated_name("a")
+  name = each("and", "", "2nd", "a b")
+  expect stage().renamed([("x", name)]) fails SpaceError.bad_name(name)
+}
+
+test "a word can't be renamed, or be a new name" {
+  machine = over([Variable.words("mode", ["idle", "run"]), steady()])
+  expect machine.renamed([("idle", "off")]) fails UnknownVariable { name: "idle" }
+  expect machine.renamed([(each("mode", "steady"), "idle")]) fails SpaceError.repeated_name("idle")
 }

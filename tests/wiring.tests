@@ -102,3 +102,23 @@ test "a part judges a wider case as it would if it had those variables" (seed: u
     expect alone.verdict(case) == wide.verdict(case)
   }
 }
+
+test "renaming changes names and nothing else" (seed: u64) {
+  var rng = random.new(seed)
+  part = draw_part(edit rng)
+  old_names = part.columns.map(column => column.variable.name)
+  var new_names = old_names + ["p", "q"]
+  rng.shuffle(edit new_names)
+  pairs = List<(Str, Str)>.filled_by(old_names.size, at => (old_names[at], new_names[at]))
+
+  original = part.alone()
+  renamed = original.renamed(pairs.reversed())
+  expect renamed.space.variables().map(variable => variable.name) == new_names[..old_names.size]
+  expect renamed.renamed(pairs.map(pair => (pair.1, pair.0))) == original
+  for _ in 0..20 {
+    values = part.columns.map(column => column.values[rng.below(column.values.size)])
+    before = original.space.case_of(values) else panic("these values were declared")
+    after = renamed.space.case_of(values) else panic("a variable lost a value")
+    expect renamed.verdict(after) == original.verdict(before)
+  }
+}
