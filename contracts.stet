@@ -368,6 +368,44 @@ pub fn Contract.renamed(self, pairs: [(Str, Str)]) -> Contract
   Contract { space: @space.renamed(pairs), verdicts: @verdicts }
 }
 
+// Returns a summary whose space lacks these variables. It says what the contract offers to
+// surroundings that can't see them. Use it on a finished subsystem, and use `limited_to` first on a
+// requirement, since a summary demands less than the original.
+pub fn Contract.hiding(self, variables: [Str]) -> Contract fails UnknownVariable {
+  claim never panics
+  claim succeeds == @space.declares(variables)
+  claim if succeeds {
+    result.space.variables() == @space.variables().filter(each => not variables.has(each.name))
+  }
+
+  claim if succeeds {
+    every summed_up in 0..result.space.case_count {
+      is_assumed = every case in 0..@space.case_count {
+        if projected(@space, result.space, case) == summed_up { @assumes(case) }
+      }
+
+      is_forbidden = every case in 0..@space.case_count {
+        if projected(@space, result.space, case) == summed_up { @forbids(case) }
+      }
+
+      result.assumes(summed_up) == is_assumed and result.forbids(summed_up) == is_forbidden
+    }
+  }
+
+  @space.check_declared(variables)
+  space = @space.without(variables)
+  projection = Projection(@space, space)
+
+  // The hidden variables could have any values, so only the weakest verdict can be relied on.
+  var weakest = List.filled(space.case_count, Verdict.broken)
+  for case, verdict in @verdicts {
+    at = projection.inner_case(case)
+    if fault_of(verdict, weakest[at]) is not none { weakest[at] = verdict }
+  }
+
+  Contract { space, verdicts: weakest }
+}
+
 // Says whether the contract treats two cases alike whenever they agree on these variables.
 pub spec fn Contract.mentions_only(self, variables: [Str]) -> Bool {
   every a in 0..@space.case_count {

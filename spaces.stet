@@ -351,6 +351,13 @@ internal fn Space.renamed(self, pairs: [(Str, Str)]) -> Space {
   Space(variables, max_cases: @case_count)
 }
 
+internal fn Space.without(self, names: [Str]) -> Space {
+  remaining = @variables().filter(variable => not names.has(variable.name))
+  Space(remaining, max_cases: @case_count) catch _ {
+    panic("some of a space's variables make a space")
+  }
+}
+
 // Says whether two cases give the named variables the same values.
 pub spec fn Space.agrees_on(self, names: [Str], a: Size, b: Size) -> Bool {
   every axis in @axes {

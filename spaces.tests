@@ -120,7 +120,9 @@ test "the limit on cases is exact, and can be changed" {
   expect Space([widest]) fails SpaceError.too_many_cases(default_max_cases)
 }
 
-test "a space that's beyond the default limit can be renamed" {
+test "a space that's beyond the default limit can be renamed, or lose a variable" {
   large = Space([Variable.range("x", 1, 200_000_000)], max_cases: 200_000_000)
+  expect Space(large.variables() + [Variable.flag("f")], max_cases: 400_000_000).without(["f"])
+    == large
   expect large.renamed([("x", "y")]).variables() == [Variable.range("y", 1, 200_000_000)]
 }

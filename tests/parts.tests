@@ -148,3 +148,60 @@ test "a word can't be renamed, or be a new name" {
   expect machine.renamed([("idle", "off")]) fails UnknownVariable { name: "idle" }
   expect machine.renamed([(each("mode", "steady"), "idle")]) fails SpaceError.repeated_name("idle")
 }
+
+test "a finished subsystem sheds its inner variables" {
+  system = compose([regulator(), oscillator()])
+  summary = system.hiding(["rail"])
+  expect summary == Contract(Space([steady(), supply()]), "9 <= supply <= 12", "steady")
+  expect system.can_replace(summary)
+}
+
+test "a hidden name is free again, and so are its words" {
+  summary = compose([regulator(), oscillator()]).hiding(["rail"])
+  expect names(compose([summary, over([Variable.flag("rail")])])) == ["rail", "steady", "supply"]
+  expect not summary.can_replace(regulator())
+
+  machine = over([Variable.words("mode", ["idle", "run"]), steady()])
+  expect names(machine.hiding(["mode"]).renamed([("steady", "idle")])) == ["idle"]
+}
+
+test "hidden names have to be known, and can come in any order and more than once" {
+  system = compose([regulator(), oscillator()])
+  expect system.hiding(["supply", "rail", "supply"]) == system.hiding(["rail", "supply"])
+  expect system.hiding([]) == system and regulator().hiding([]) == regulator()
+  expect system.hiding(["rail", "volts"]) fails UnknownVariable { name: "volts" }
+}
+
+test "a missing part is limited, and then sheds what it doesn't mention" {
+  missing = missing_part(board(), [oscillator()])
+  wanted = missing.limited_to(["supply", "rail"]).hiding(["steady"])
+  expect wanted == Contract(Space([rail(), supply()]), "9 <= supply <= 12", "rail == 5")
+  expect wanted.can_replace(regulator()) and regulator().can_replace(wanted)
+  expect wanted != regulator()
+
+  // Hiding alone drops some of what the part has to do.
+  expect not compose([missing.hiding(["steady"]), oscillator()]).can_replace(board())
+}
+
+test "one part can be used thirty times" {
+  var chain = stage()
+  for _ in 0..29 {
+    chain = compose([chain.renamed([("y", "m")]), stage().renamed([("x", "m")])]).hiding(["m"])
+  }
+
+  expect chain == Contract(fifties("x", "y"), "x <= 19", "y == x + 30")
+}
+
+fn tens(first: Str, second: Str) -> Space {
+  Space([Variable.range(first, 0, 9), Variable.range(second, 0, 9)])
+}
+
+test "a summary allows for whatever a part with some freedom may do" {
+  loose = Contract(tens("x", "m"), "true", "x <= m <= x + 1")
+  follower = Contract(tens("m", "y"), "m <= 5", "y == m")
+  summary = compose([loose, follower]).hiding(["m"])
+  expect summary == Contract(tens("x", "y"), "x <= 4", "x <= y <= x + 1")
+
+  nothing = summary.hiding(["x", "y"])
+  expect nothing.space.variables().is_empty() and nothing.assumption() == "false"
+}

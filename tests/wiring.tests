@@ -23,13 +23,10 @@ fn all_columns() -> List<Column> {
 
 fn space_of(columns: [Column]) -> Space { Space(columns.map(column => column.variable)) }
 
-// Gives a condition for each combination of values, which holds in that one alone.
-fn combinations(columns: [Column]) -> List<Text> {
-  var rows: List<Text> = ["true"]
+fn combinations(columns: [Column]) -> List<List<Value>> {
+  var rows: List<List<Value>> = [[]]
   for column in columns {
-    rows = rows.flat_map(
-      row => column.values.map(value => "{row} and {column.variable.name} == {value}")
-    )
+    rows = rows.flat_map(row => column.values.map(value => row + [copy value]))
   }
 
   rows
@@ -41,7 +38,9 @@ fn draw_condition(edit rng: Rng, columns: [Column]) -> Text {
   chance = [0.1, 0.5, 0.9, 1.0][rng.below(4)]
   var condition = "false"
   for row in combinations(columns) {
-    if rng.chance(chance) { condition.add(" or {row}") }
+    if not rng.chance(chance) { continue }
+    condition.add(" or true")
+    for at, value in row { condition.add(" and {columns[at].variable.name} == {value}") }
   }
 
   condition
@@ -120,5 +119,33 @@ test "renaming changes names and nothing else" (seed: u64) {
     before = original.space.case_of(values) else panic("these values were declared")
     after = renamed.space.case_of(values) else panic("a variable lost a value")
     expect renamed.verdict(after) == original.verdict(before)
+  }
+}
+
+test "a summary assumes or forbids what the original does for all hidden values" (seed: u64) {
+  var rng = random.new(seed)
+  part = draw_part(edit rng)
+  hidden = rng.sample(part.columns, rng.between(0, part.columns.size))
+  shown = part.columns.filter(column => not hidden.has(column))
+  summary = part.alone().hiding(hidden.map(column => column.variable.name[..]))
+  expect summary.space == space_of(shown)
+
+  whole = part.written_in(space_of(shown + hidden))
+  for outside in combinations(shown) {
+    verdicts = combinations(hidden).map(inside => {
+      whole.verdict(whole.space.case_of(outside + inside) else panic("these values were declared"))
+    })
+
+    verdict =
+      summary.verdict(summary.space.case_of(outside) else panic("these values were declared"))
+    expect (verdict != :not_assumed) == verdicts.all(each => each != :not_assumed)
+    expect (verdict == :broken) == verdicts.all(each => each == :broken)
+  }
+
+  expect part.alone().can_replace(summary)
+  for _ in 0..10 {
+    other =
+      Contract(space_of(shown), draw_condition(edit rng, shown), draw_condition(edit rng, shown))
+    expect summary.can_replace(other) == part.alone().can_replace(other)
   }
 }
