@@ -279,8 +279,14 @@ fn composed<T: Table>(space: Space, parts: [T]) -> Contract {
 }
 
 fn composed_verdict<T: Table>(parts: [T], case: Size) -> Verdict {
-  if parts.any(part => part.at(case) == :broken) { return :broken }
-  if parts.all(part => part.at(case) == :kept) { :kept } else { :not_assumed }
+  var whole = Verdict.kept
+  for part in parts {
+    verdict = part.at(case)
+    if verdict == :broken { return :broken }
+    if verdict == :not_assumed { whole = :not_assumed }
+  }
+
+  whole
 }
 
 // Returns one contract for a part that has to meet all of these. Each viewpoint stays binding
