@@ -8,6 +8,8 @@
 
 pub module
 
+part proofs/contracts
+
 import ./covers { Role }
 import ./joining { Projection, can_join, includes, is_joint, projected }
 import ./parser
@@ -101,6 +103,7 @@ pub fn Contract.verdict(self, case: Case) -> Verdict fails DifferentSpaces {
       and (result == :broken) == @forbids_in(case.space, case.number)
   }
 
+  proof joining.projecting_to_itself_changes_nothing(@space)
   if case.space == @space { return @verdicts[case.number] }
   joining.check_includes(case.space, @space)
   @view_from(case.space).at(case.number)
@@ -108,21 +111,62 @@ pub fn Contract.verdict(self, case: Case) -> Verdict fails DifferentSpaces {
 
 // A verdict for each case of some space. Calls within one space read their contracts directly,
 // which is several times as fast as going through a View.
-trait Table { at(self, case: Size) -> Verdict }
+trait Table {
+  spec has_case(self, case: Int) -> Bool
+  spec exact(self, case: Int) -> Verdict
+  at(self, case: Size) -> Verdict
+    proved require @has_case(case)
+    claim result == @exact(case)
+}
+
+spec fn fills<T: Table>(rows: T, space: Space) -> Bool {
+  every case in 0..space.case_count { rows.has_case(case) }
+}
 
 Contract is Table {
+  spec fn has_case(self, case: Int) -> Bool { case < @verdicts.size }
+  spec fn exact(self, case: Int) -> Verdict { @verdicts.get(case) else :not_assumed }
   fn at(self, case: Size) -> Verdict { @verdicts[case] }
 }
 
 // A contract as if it had been written in a wider space. It's read in place, since a table for each
 // part would take a byte for each of that space's cases.
 type View { verdicts: [Verdict], projection: Projection }
+  where verdicts.size == projection.inner_count
+
+// Says whether a table is this contract, written in this space.
+spec fn shows<T: Table>(rows: T, contract: Contract, space: Space) -> Bool {
+  every case in 0..space.case_count {
+    rows.has_case(case)
+      and (rows.exact(case) != :not_assumed) == contract.assumes_in(space, case)
+      and (rows.exact(case) == :broken) == contract.forbids_in(space, case)
+  }
+}
 
 fn Contract.view_from(self, space: Space) -> View {
+  proved require includes(space, @space)
+  claim never panics
+  claim shows(result, self, space)
+
   View { verdicts: @verdicts, projection: Projection(space, @space) }
 }
 
+fn views_from(space: Space, contracts: [Contract]) -> List<View> {
+  proved require every contract in contracts { includes(space, contract.space) }
+  claim never panics
+  claim result.size == contracts.size
+    and every at, contract in contracts { shows(result[at], contract, space) }
+
+  contracts.map(contract => contract.view_from(space))
+}
+
 View is Table {
+  spec fn has_case(self, _case: Int) -> Bool { true }
+
+  spec fn exact(self, case: Int) -> Verdict {
+    @verdicts.get(@projection.exact(case)) else :not_assumed
+  }
+
   fn at(self, case: Size) -> Verdict { @verdicts[@projection.inner_case(case)] }
 }
 
@@ -201,12 +245,30 @@ pub fn Contract.why_not_replace(self, original: Contract) -> Refusal? fails Diff
     }
   }
 
-  if @space == original.space { return first_refusal(@space, self, original) }
+  proof joining.projecting_to_itself_changes_nothing(@space)
+  if @space == original.space {
+    proof refining_is_the_same_in_any_space(self, original, @space)
+    return first_refusal(@space, self, original)
+  }
+
   space = joining.union([@space, original.space])
+  proof refining_is_the_same_in_any_space(self, original, space)
   first_refusal(space, @view_from(space), original.view_from(space))
 }
 
 fn first_refusal<T: Table>(space: Space, candidate: T, original: T) -> Refusal? {
+  proved require fills(candidate, space), fills(original, space)
+  claim never panics
+  claim if result is some(refusal) {
+    case = refusal.case.number
+    refusal.case.space == space
+      and fault_of(candidate.exact(case), original.exact(case)) == refusal.fault
+  }
+
+  claim every case in 0..(result?.case.number else space.case_count) {
+    fault_of(candidate.exact(case), original.exact(case)) is none
+  }
+
   for case in 0..space.case_count {
     if fault_of(candidate.at(case), original.at(case)) is some(fault) {
       return Refusal { fault, case: space.case_at(case) }
@@ -249,10 +311,6 @@ pub spec fn spaces_of(contracts: [Contract]) -> [Space] {
   contracts.map(contract => contract.space)
 }
 
-pub spec fn all_in(space: Space, contracts: [Contract]) -> Bool {
-  every contract in contracts { contract.space == space }
-}
-
 // Returns the contract of the system that these parts make. It promises all that they promise, and
 // assumes what they assume, apart from what their own promises take care of.
 pub fn compose(parts: [Contract]) -> Contract fails NoContracts | DifferentSpaces {
@@ -268,17 +326,32 @@ pub fn compose(parts: [Contract]) -> Contract fails NoContracts | DifferentSpace
   }
 
   first = parts.first() else fail NoContracts {}
+  proof joining.projecting_to_itself_changes_nothing(first.space)
   if are_in(first.space, parts) { return composed(first.space, parts) }
   space = joining.union(parts.map(part => part.space))
-  composed(space, parts.map(part => part.view_from(space)))
+  composed(space, views_from(space, parts))
 }
 
 fn composed<T: Table>(space: Space, parts: [T]) -> Contract {
+  proved require every part in parts { fills(part, space) }
+  claim never panics
+  claim result.space == space
+    and every case in 0..space.case_count { is_composed(result.verdicts[case], parts, case) }
+
   verdicts = List<Verdict>.filled_by(space.case_count, case => composed_verdict(parts, case))
   Contract { space, verdicts }
 }
 
+spec fn is_composed<T: Table>(verdict: Verdict, parts: [T], case: Int) -> Bool {
+  (verdict == :broken) == (any part in parts { part.exact(case) == :broken })
+    and (verdict == :kept) == every part in parts { part.exact(case) == :kept }
+}
+
 fn composed_verdict<T: Table>(parts: [T], case: Size) -> Verdict {
+  proved require every part in parts { part.has_case(case) }
+  claim never panics
+  claim is_composed(result, parts, case)
+
   var whole = Verdict.kept
   for part in parts {
     verdict = part.at(case)
@@ -304,12 +377,21 @@ pub fn merge(viewpoints: [Contract]) -> Contract fails NoContracts | DifferentSp
   }
 
   first = viewpoints.first() else fail NoContracts {}
+  proof joining.projecting_to_itself_changes_nothing(first.space)
   if are_in(first.space, viewpoints) { return merged(first.space, viewpoints) }
   space = joining.union(viewpoints.map(viewpoint => viewpoint.space))
-  merged(space, viewpoints.map(viewpoint => viewpoint.view_from(space)))
+  merged(space, views_from(space, viewpoints))
 }
 
 fn merged<T: Table>(space: Space, viewpoints: [T]) -> Contract {
+  proved require every viewpoint in viewpoints { fills(viewpoint, space) }
+  claim never panics
+  claim result.space == space and every case in 0..space.case_count {
+    result.forbids(case) == (any viewpoint in viewpoints { viewpoint.exact(case) == :broken })
+      and result.assumes(case)
+        == any viewpoint in viewpoints { viewpoint.exact(case) != :not_assumed }
+  }
+
   verdicts = List<Verdict>.filled_by(space.case_count, case => {
     if viewpoints.any(viewpoint => viewpoint.at(case) == :broken) { return :broken }
     if viewpoints.any(viewpoint => viewpoint.at(case) == :kept) { :kept } else { :not_assumed }
@@ -340,12 +422,24 @@ pub fn missing_part(system: Contract, existing: [Contract]) -> Contract fails Di
     }
   }
 
+  proof joining.projecting_to_itself_changes_nothing(system.space)
   if are_in(system.space, existing) { return quotient(system.space, system, existing) }
   space = joining.union([system.space] + existing.map(part => part.space))
-  quotient(space, system.view_from(space), existing.map(part => part.view_from(space)))
+  quotient(space, system.view_from(space), views_from(space, existing))
 }
 
 fn quotient<T: Table>(space: Space, system: T, existing: [T]) -> Contract {
+  proved require fills(system, space), every part in existing { fills(part, space) }
+  claim never panics
+  claim result.space == space and every case in 0..space.case_count {
+    is_needed = system.exact(case) != :not_assumed
+      and every part in existing { part.exact(case) != :broken }
+    lets_a_part_down = any part in existing { part.exact(case) == :not_assumed }
+    result.assumes(case) == is_needed
+      and result.forbids(case)
+        == (is_needed and (system.exact(case) == :broken or lets_a_part_down))
+  }
+
   verdicts = List<Verdict>.filled_by(space.case_count, case => {
     missing_verdict(system.at(case), composed_verdict(existing, case))
   })
@@ -365,8 +459,11 @@ table missing_verdict(system: Verdict, existing: Verdict) -> Verdict {
 // apply at once, so two names can swap.
 pub fn Contract.renamed(self, pairs: [(Str, Str)]) -> Contract
     fails UnknownVariable | RenamedTwice | SpaceError {
+  claim never panics
+  claim succeeds == @space.can_rename(pairs)
+  claim if succeeds { result.space.declared() == @space.declared_after(pairs) }
   claim if succeeds {
-    every case in 0..@space.case_count {
+    result.space.case_count == @space.case_count and every case in 0..@space.case_count {
       result.assumes(case) == @assumes(case) and result.forbids(case) == @forbids(case)
     }
   }
@@ -381,7 +478,7 @@ pub fn Contract.hiding(self, variables: [Str]) -> Contract fails UnknownVariable
   claim never panics
   claim succeeds == @space.declares(variables)
   claim if succeeds {
-    result.space.variables() == @space.variables().filter(each => not variables.has(each.name))
+    result.space.declared() == @space.declared().filter(each => not variables.has(each.name))
   }
 
   claim if succeeds {
@@ -405,6 +502,15 @@ pub fn Contract.hiding(self, variables: [Str]) -> Contract fails UnknownVariable
   // The hidden variables could have any values, so only the weakest verdict can be relied on.
   var weakest = List.filled(space.case_count, Verdict.broken)
   for case, verdict in @verdicts {
+    invariant every done in 0..case {
+      fault_of(@verdicts[done], weakest[projection.exact(done)]) is none
+    }
+
+    invariant every at, so_far in weakest {
+      so_far == :broken
+        or any done in 0..case { projection.exact(done) == at and @verdicts[done] == so_far }
+    }
+
     at = projection.inner_case(case)
     if fault_of(verdict, weakest[at]) is not none { weakest[at] = verdict }
   }

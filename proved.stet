@@ -1,7 +1,13 @@
 // Laws about several calls. This file is only here for its proofs, and users can't import it.
+//
+// The contracts can be from different spaces. A law that takes a `space` holds whatever that is, so
+// long as it has all their variables. Each call's own claims say when it succeeds.
 
-import ./contracts { Contract, all_in, compose, merge, missing_part }
-import ./spaces { Case }
+part proofs/proved
+
+import ./contracts { Contract, compose, merge, missing_part, spaces_of }
+import ./joining { can_join, includes, includes_all, projected }
+import ./spaces { Case, Space }
 
 // A case's values lead back to that case. So every case is a combination of declared values, and no
 // combination is two cases.
@@ -11,30 +17,70 @@ pub proof fn values_lead_back_to_their_case(case: Case) {
   if case.space.case_of(case.values()) is some(found) { spaces.values_identify_a_case(case, found) }
 }
 
+// Spaces can always be joined if one of them has all the variables, as when they're equal.
+pub proof fn the_widest_space_joins_the_others(widest: Space, given: [Space]) {
+  require given.has(widest), includes_all(widest, given)
+  claim can_join(given)
+}
+
 // Neither the order of the parts nor listing one twice makes a difference.
 pub proof fn order_is_ignored(parts: [Contract], reordered: [Contract]) {
-  require parts.size > 0, all_in(parts[0].space, parts)
+  require parts.size > 0, can_join(spaces_of(parts))
   require every part in parts { reordered.has(part) }
   require every part in reordered { parts.has(part) }
   claim compose(parts) == compose(reordered)
+
+  prove every space in spaces_of(parts) { spaces_of(reordered).has(space) }
+  prove every space in spaces_of(reordered) { spaces_of(parts).has(space) }
+  prove can_join(spaces_of(reordered))
+
+  joining.joint_spaces_are_equal(
+    compose(parts).space,
+    spaces_of(parts),
+    compose(reordered).space,
+    spaces_of(reordered),
+  )
 }
 
 // Composing two subsystems gives the same contract as composing all their parts at once.
 pub proof fn grouping_is_ignored(left: [Contract], right: [Contract], all: [Contract]) {
-  require left.size > 0, right.size > 0, all == left + right, all_in(all[0].space, all)
+  require left.size > 0, right.size > 0, all == left + right
+  require can_join(spaces_of(left)), can_join(spaces_of(right)), can_join(spaces_of(all))
   claim compose([compose(left), compose(right)]) == compose(all)
+
+  a = compose(left)
+  b = compose(right)
+  prove spaces_of(all) == spaces_of(left) + spaces_of(right)
+  prove spaces_of([a, b]) == [a.space, b.space]
+  joining.groups_can_be_joined(a.space, spaces_of(left), b.space, spaces_of(right))
+  grouped = compose([a, b])
+  whole = compose(all)
+  joining.joining_in_groups(grouped.space, a.space, spaces_of(left), b.space, spaces_of(right))
+  joining.joint_spaces_are_equal(grouped.space, spaces_of(all), whole.space, spaces_of(all))
+  joining.joint_space_is_the_least(whole.space, spaces_of(all))
+  composing_in(whole.space, left, a)
+  composing_in(whole.space, right, b)
 }
 
 // An accepted replacement for one part gives a system that can replace the old system.
 pub proof fn replacing_a_part_is_safe(
+  space: Space,
   before: [Contract],
   after: [Contract],
   at: Size,
   candidate: Contract,
 ) {
-  require at < before.size, all_in(candidate.space, before)
-  require candidate.can_replace(before[at]), after == before.with_item_at(at, candidate)
+  require includes_all(space, spaces_of(before)), includes(space, candidate.space)
+  require at < before.size, after == before.with_item_at(at, candidate)
+  require candidate.can_replace(before[at]) succeeds, candidate.can_replace(before[at])
+  require compose(before) succeeds, compose(after) succeeds
+  require can_join([compose(after).space, compose(before).space])
   claim compose(after).can_replace(compose(before))
+
+  composing_in(space, before, compose(before))
+  composing_in(space, after, compose(after))
+  prove candidate.refines_in(space, before[at])
+  prove compose(after).refines_in(space, compose(before))
 }
 
 // Two contracts are equal exactly when each can replace the other. So "the same contract" in the
@@ -45,10 +91,19 @@ pub proof fn equal_means_interchangeable(a: Contract, b: Contract) {
 }
 
 // A candidate meets the merged contract exactly when it meets each viewpoint.
-pub proof fn merging_loses_and_adds_nothing(viewpoints: [Contract], candidate: Contract) {
-  require viewpoints.size > 0, all_in(candidate.space, viewpoints)
+pub proof fn merging_loses_and_adds_nothing(
+  space: Space,
+  viewpoints: [Contract],
+  candidate: Contract,
+) {
+  require includes_all(space, spaces_of(viewpoints)), includes(space, candidate.space)
+  require merge(viewpoints) succeeds, can_join([candidate.space, merge(viewpoints).space])
   claim candidate.can_replace(merge(viewpoints))
-    == every viewpoint in viewpoints { candidate.refines(viewpoint) }
+    == every viewpoint in viewpoints { candidate.refines_in(space, viewpoint) }
+
+  merged = merge(viewpoints)
+  merging_in(space, viewpoints, merged)
+  prove candidate.can_replace(merged) == candidate.refines_in(space, merged)
 }
 
 // The missing part, composed with the existing ones, meets the system's contract.
@@ -57,18 +112,47 @@ pub proof fn missing_part_completes_the_system(
   existing: [Contract],
   all: [Contract],
 ) {
-  require all_in(system.space, existing), all == existing + [missing_part(system, existing)]
+  require can_join([system.space] + spaces_of(existing))
+  require all == existing + [missing_part(system, existing)]
   claim compose(all).can_replace(system)
+
+  missing = missing_part(system, existing)
+  space = missing.space
+  joining.joint_space_is_the_least(space, [system.space] + spaces_of(existing))
+  prove includes(space, system.space) and includes_all(space, spaces_of(existing))
+  dividing_in(space, system, existing, missing)
+  prove spaces_of(all) == spaces_of(existing) + [space]
+  the_widest_space_joins_the_others(space, spaces_of(all))
+  whole = compose(all)
+  composing_in(space, all, whole)
+  joining.joint_space_is_the_least(whole.space, spaces_of(all))
+  prove includes(whole.space, space)
+  the_widest_space_joins_the_others(whole.space, [whole.space, system.space])
+  prove whole.refines_in(space, system)
 }
 
 // A candidate completes the system exactly when it can replace the missing part. So that asks for
 // nothing that isn't needed.
 pub proof fn missing_part_is_the_least_demanding(
+  space: Space,
   system: Contract,
   existing: [Contract],
   candidate: Contract,
   all: [Contract],
 ) {
-  require all == existing + [candidate], all_in(system.space, all)
+  require all == existing + [candidate],
+    includes_all(space, spaces_of(all)),
+    includes(space, system.space)
+  require compose(all) succeeds, can_join([compose(all).space, system.space])
+  require missing_part(system, existing) succeeds
+  require can_join([candidate.space, missing_part(system, existing).space])
   claim compose(all).can_replace(system) == candidate.can_replace(missing_part(system, existing))
+
+  whole = compose(all)
+  missing = missing_part(system, existing)
+  prove spaces_of(all) == spaces_of(existing) + [candidate.space]
+  prove includes_all(space, spaces_of(existing)) and includes(space, candidate.space)
+  composing_in(space, all, whole)
+  dividing_in(space, system, existing, missing)
+  prove whole.refines_in(space, system) == candidate.refines_in(space, missing)
 }

@@ -83,6 +83,32 @@ pub spec fn Domain.has_no_repeats(self) -> Bool {
   }
 }
 
+// Says whether a variable has values, lists none twice, and can be written in a condition.
+pub spec fn is_well_formed(name: Str, domain: Domain) -> Bool {
+  is_name(name) and domain.size() >= 1 and domain.has_no_repeats() and match domain {
+    :flag | :range(_, _) | :numbers(_) => true
+    :words(words) => every word in words { is_name(word) }
+  }
+}
+
+pub spec fn are_well_formed(variables: [Variable]) -> Bool {
+  every variable in variables { is_well_formed(variable.name, variable.domain) }
+}
+
+// Says whether no variable's name is another's, or is a word.
+pub spec fn have_clear_names(variables: [Variable]) -> Bool {
+  variables.all_distinct(variable => variable.name) and every variable in variables {
+    every other in variables { not other.domain.has(:word(variable.name)) }
+  }
+}
+
+pub spec fn combinations(variables: [Variable]) -> Int {
+  claim result >= 0
+
+  last = variables.last() else return 1
+  combinations(variables[..variables.size - 1]) * last.domain.size()
+}
+
 // A variable's part in the numbering of cases. Adding `stride` to a case's number moves this
 // variable to its next value, as adding 100 does to a decimal number's third digit.
 internal data Axis { name: Text, domain: Domain, size: Size, stride: Size }
@@ -129,7 +155,7 @@ pub type Space { internal readonly axes: List<Axis>, pub readonly case_count: Si
     stride_at(@axes, @case_count, at)
       == if at == 0 { 1 } else { @axes[at - 1].stride * @axes[at - 1].size }
   }
-  claim every axis in @axes { axis.domain.has_no_repeats() }
+  claim every axis in @axes { is_well_formed(axis.name, axis.domain) }
   claim @axes.all_distinct(axis => axis.name)
   claim every axis in @axes {
     every other in @axes { not other.domain.has(:word(axis.name)) }
@@ -137,7 +163,7 @@ pub type Space { internal readonly axes: List<Axis>, pub readonly case_count: Si
 
 Space is Equal
 
-spec fn stride_at(axes: [Axis], case_count: Int, at: Int) -> Int {
+internal spec fn stride_at(axes: [Axis], case_count: Int, at: Int) -> Int {
   if 0 <= at < axes.size { axes[at].stride } else { case_count }
 }
 
@@ -145,18 +171,26 @@ pub fn Space.new(variables: [Variable], max_cases: Size = default_max_cases) -> 
     fails SpaceError {
   claim terminates
   claim never panics
-  claim if succeeds { result.case_count <= max_cases }
+  claim succeeds
+    == (are_well_formed(variables)
+      and have_clear_names(variables)
+      and combinations(variables) <= max_cases)
+  claim if are_well_formed(variables) { succeeds or fails :repeated_name(_) | :too_many_cases(_) }
   claim if succeeds {
-    result.axes.size == variables.size and every at, variable in variables {
-      result.axes[at].name == variable.name and result.axes[at].domain == variable.domain
-    }
+    result.case_count <= max_cases and result.case_count == combinations(variables)
   }
+
+  claim if succeeds { result.declared() == variables }
 
   check_variables(variables)
 
   var axes = List<Axis>(), case_count: Size = 1
+  proof more_variables_give_more_cases(variables, 0)
   if case_count > max_cases { fail SpaceError.too_many_cases(max_cases) }
-  for variable in variables {
+  for at, variable in variables {
+    invariant case_count == combinations(variables[..at])
+
+    proof more_variables_give_more_cases(variables, at + 1)
     size = variable.domain.size()
     if size == 0 { fail SpaceError.no_values(variable.name) }
     if size > max_cases / case_count { fail SpaceError.too_many_cases(max_cases) }
@@ -173,37 +207,54 @@ pub fn Space.new(variables: [Variable], max_cases: Size = default_max_cases) -> 
   Space { axes, case_count }
 }
 
+pub spec fn Space.declared(self) -> [Variable] {
+  @axes.map(axis => Variable { name: axis.name, domain: axis.domain })
+}
+
 // Returns the variables as they were declared, in order.
 pub fn Space.variables(self) -> List<Variable> {
   claim never panics
-  claim result.size == @axes.size and every at, axis in @axes {
-    result[at].name == axis.name and result[at].domain == axis.domain
-  }
+  claim result == @declared()
 
   @axes.map(axis => Variable { name: axis.name, domain: axis.domain })
 }
 
 // Refuses whatever would make a condition unwritable, or give it two meanings.
 fn check_variables(variables: [Variable]) {
-  claim if succeeds {
-    every variable in variables { variable.domain.has_no_repeats() }
-  }
-
-  claim if succeeds { variables.all_distinct(variable => variable.name) }
+  claim if succeeds { have_clear_names(variables) }
   claim if succeeds {
     every variable in variables {
-      every other in variables { not other.domain.has(:word(variable.name)) }
+      variable.domain.size() == 0 or is_well_formed(variable.name, variable.domain)
     }
   }
 
+  claim if are_well_formed(variables) and fails { fails SpaceError.repeated_name(_) }
+  claim if are_well_formed(variables) and have_clear_names(variables) { succeeds }
+
   var names = Set<Text>()
-  for variable in variables {
+  for at, variable in variables {
+    invariant every name: Text {
+      names.has(name) == any done in 0..at { variables[done].name == name }
+    }
+
+    invariant variables[..at].all_distinct(each => each.name)
+    invariant every done in 0..at { is_name(variables[done].name) }
+
     check_name(variable.name)
     if names.has(variable.name) { fail SpaceError.repeated_name(variable.name) }
     names.add(variable.name)
   }
 
-  for variable in variables {
+  for at, variable in variables {
+    invariant every done in 0..at {
+      variables[done].domain.size() == 0
+        or is_well_formed(variables[done].name, variables[done].domain)
+    }
+
+    invariant every done in 0..at {
+      every other in variables { not variables[done].domain.has(:word(other.name)) }
+    }
+
     match variable.domain {
       :flag | :range(_, _) => {}
       :numbers(numbers) => {
@@ -221,10 +272,14 @@ fn check_variables(variables: [Variable]) {
 }
 
 fn check_name(name: Str) {
-  is_name = name.get(0) is some(first)
+  if not is_name(name) { fail SpaceError.bad_name(name) }
+}
+
+fn is_name(name: Str) -> Bool {
+  name.get(0) is some(first)
     and not first.is_digit()
     and name.bytes.all(byte => name_bytes.has(byte))
-  if not is_name or keywords.has(name) { fail SpaceError.bad_name(name) }
+    and not keywords.has(name)
 }
 
 // One value for each variable of a Space.
@@ -336,23 +391,54 @@ RenamedTwice is Shown {
 
 // Returns a name's replacement among these pairs of an old and a new name, or else the name itself.
 fn new_name(pairs: [(Str, Str)], name: Str) -> Str {
+  claim (any pair in pairs { pair.0 == name and pair.1 == result })
+    or (result == name and every pair in pairs { pair.0 != name })
+
   pair = pairs.first_where(pair => pair.0 == name) else return name
   pair.1
 }
 
+pub spec fn Space.declared_after(self, pairs: [(Str, Str)]) -> [Variable] {
+  @axes.map(axis => Variable { name: new_name(pairs, axis.name), domain: axis.domain })
+}
+
+pub spec fn Space.can_rename(self, pairs: [(Str, Str)]) -> Bool {
+  (every pair in pairs {
+    any axis in @axes { axis.name == pair.0 }
+  })
+    and pairs.all_distinct(pair => pair.0)
+    and are_well_formed(@declared_after(pairs))
+    and have_clear_names(@declared_after(pairs))
+}
+
 internal fn Space.renamed(self, pairs: [(Str, Str)]) -> Space {
+  claim never panics
+  claim succeeds == @can_rename(pairs)
+  claim if succeeds {
+    result.declared() == @declared_after(pairs) and result.case_count == @case_count
+  }
+
   old_names = pairs.map(pair => pair.0)
   @check_declared(old_names)
   for at, name in old_names {
+    invariant pairs[..at].all_distinct(pair => pair.0)
+
     if old_names[..at].has(name) { fail RenamedTwice { name } }
   }
 
   variables = @axes.map(axis => Variable { name: new_name(pairs, axis.name), domain: axis.domain })
+  prove variables == @declared_after(pairs)
+  proof strides_count_combinations(self, @axes.size)
+  proof names_make_no_cases(variables, @declared())
   Space(variables, max_cases: @case_count)
 }
 
 internal fn Space.without(self, names: [Str]) -> Space {
+  claim never panics
+  claim result.declared() == @declared().filter(variable => not names.has(variable.name))
+
   remaining = @variables().filter(variable => not names.has(variable.name))
+  proof some_variables_make_a_space(self, remaining)
   Space(remaining, max_cases: @case_count) catch _ {
     panic("some of a space's variables make a space")
   }

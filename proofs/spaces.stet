@@ -147,3 +147,85 @@ internal proof fn values_identify_a_case(a: Case, b: Case) {
   values_match_positions(a.space, a.number, b.number)
   positions_identify_a_case(a.space, a.space.axes.size, a.number, b.number)
 }
+
+proof fn more_variables_give_more_cases(variables: [Variable], count: Int) {
+  require 0 <= count <= variables.size
+  claim if are_well_formed(variables) {
+    1 <= combinations(variables[..count]) <= combinations(variables)
+  }
+
+  if variables.size > 0 {
+    more_variables_give_more_cases(variables[..variables.size - 1], min(count, variables.size - 1))
+  }
+}
+
+internal proof fn strides_count_combinations(space: Space, count: Int) {
+  require 0 <= count <= space.axes.size
+  claim stride_at(space.axes, space.case_count, count) == combinations(space.declared()[..count])
+
+  if count > 0 { strides_count_combinations(space, count - 1) }
+}
+
+proof fn one_variable_multiplies_the_cases(variables: [Variable], at: Int) {
+  require 0 <= at < variables.size
+  claim combinations(variables) == combinations(variables.without(at)) * variables[at].domain.size()
+
+  last = variables.size - 1
+  if at < last {
+    one_variable_multiplies_the_cases(variables[..last], at)
+    prove variables.without(at)[..last - 1] == variables[..last].without(at)
+  } else {
+    prove variables.without(at) == variables[..last]
+  }
+}
+
+proof fn fewer_variables_give_fewer_cases(fewer: [Variable], all: [Variable]) {
+  require are_well_formed(all), fewer.all_distinct(variable => variable.name)
+  require every variable in fewer { all.has(variable) }
+  claim combinations(fewer) <= combinations(all)
+
+  more_variables_give_more_cases(all, 0)
+  if fewer.last() is some(last) and all.find(last) is some(at) {
+    before = fewer[..fewer.size - 1]
+    one_variable_multiplies_the_cases(all, at)
+    fewer_variables_give_fewer_cases(before, all.without(at))
+    mul_monotonic(combinations(before), combinations(all.without(at)), last.domain.size())
+  }
+}
+
+internal proof fn some_variables_make_a_space(space: Space, variables: [Variable]) {
+  require variables.all_distinct(variable => variable.name)
+  require every variable in variables { space.has(variable.name, variable.domain) }
+  claim are_well_formed(variables) and have_clear_names(variables)
+  claim combinations(variables) <= space.case_count
+
+  strides_count_combinations(space, space.axes.size)
+  fewer_variables_give_fewer_cases(variables, space.declared())
+}
+
+internal proof fn all_positions_identify_a_case(space: Space, a: Int, b: Int) {
+  require 0 <= a < space.case_count, 0 <= b < space.case_count
+  require every axis in space.axes { a / axis.stride % axis.size == b / axis.stride % axis.size }
+  claim a == b
+
+  positions_identify_a_case(space, space.axes.size, a, b)
+}
+
+internal proof fn variables_identify_a_space(a: Space, b: Space) {
+  require a.declared() == b.declared()
+  claim a == b
+
+  prove every at in 0..=a.axes.size {
+    stride_at(a.axes, a.case_count, at) == stride_at(b.axes, b.case_count, at)
+  } by {
+    strides_count_combinations(a, at)
+    strides_count_combinations(b, at)
+  }
+}
+
+proof fn names_make_no_cases(a: [Variable], b: [Variable]) {
+  require a.size == b.size, every at in 0..a.size { a[at].domain == b[at].domain }
+  claim combinations(a) == combinations(b)
+
+  if a.size > 0 { names_make_no_cases(a[..a.size - 1], b[..b.size - 1]) }
+}
