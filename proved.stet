@@ -5,7 +5,7 @@
 
 part proofs/proved
 
-import ./contracts { Contract, compose, merge, missing_part, spaces_of }
+import ./contracts { Contract, Refusal, compose, merge, missing_part, spaces_of }
 import ./joining { can_join, includes, includes_all, projected }
 import ./spaces { Case, Space }
 
@@ -155,4 +155,74 @@ pub proof fn missing_part_is_the_least_demanding(
   composing_in(space, all, whole)
   dividing_in(space, system, existing, missing)
   prove whole.refines_in(space, system) == candidate.refines_in(space, missing)
+}
+
+// A contract says the same whatever the values of the variables that it lacks. This ties the claims
+// that use `projected` to the values that a user sees.
+pub proof fn only_a_contracts_own_variables_count(contract: Contract, own: Case, wider: Case) {
+  require own.space == contract.space, includes(wider.space, contract.space)
+  require every axis in contract.space.axes { own.get(axis.name) == wider.get(axis.name) }
+  claim contract.verdict(wider) == contract.verdict(own)
+
+  joining.projecting_keeps_values(wider, own)
+  joining.projecting_to_itself_changes_nothing(own.space)
+}
+
+// Both of the contracts that were compared can judge a refusal's case, and they disagree on it.
+pub proof fn a_refusal_can_be_put_to_each_contract(
+  candidate: Contract,
+  original: Contract,
+  refusal: Refusal,
+) {
+  require candidate.why_not_replace(original) == refusal
+  claim candidate.verdict(refusal.case) != original.verdict(refusal.case)
+
+  joining.joint_space_is_the_least(refusal.case.space, [candidate.space, original.space])
+  prove includes(refusal.case.space, candidate.space)
+    and includes(refusal.case.space, original.space)
+}
+
+pub proof fn a_subsystem_can_replace_its_summary(subsystem: Contract, hidden: [Str]) {
+  require subsystem.space.declares(hidden)
+  claim subsystem.can_replace(subsystem.hiding(hidden))
+
+  summary = subsystem.hiding(hidden)
+  joining.listed_variables_are_included(subsystem.space, summary.space)
+  the_widest_space_joins_the_others(subsystem.space, [subsystem.space, summary.space])
+  joining.projecting_to_itself_changes_nothing(subsystem.space)
+  prove subsystem.refines_in(subsystem.space, summary)
+}
+
+// A summary loses nothing that could be said with the remaining variables.
+pub proof fn a_summary_replaces_what_its_subsystem_does(
+  subsystem: Contract,
+  hidden: [Str],
+  summary: Contract,
+  other: Contract,
+) {
+  require summary == subsystem.hiding(hidden), includes(summary.space, other.space)
+  claim summary.can_replace(other) == subsystem.can_replace(other)
+
+  joining.listed_variables_are_included(subsystem.space, summary.space)
+  prove includes(subsystem.space, other.space)
+  the_widest_space_joins_the_others(subsystem.space, [subsystem.space, other.space])
+  the_widest_space_joins_the_others(summary.space, [summary.space, other.space])
+  joining.projecting_to_itself_changes_nothing(subsystem.space)
+  joining.projecting_to_itself_changes_nothing(summary.space)
+  joining.projections_are_cases(subsystem.space, summary.space)
+  joining.projecting_twice(subsystem.space, summary.space, other.space)
+  prove summary.refines_in(summary.space, other) == subsystem.refines_in(subsystem.space, other)
+}
+
+pub proof fn renaming_back_changes_nothing(
+  contract: Contract,
+  pairs: [(Str, Str)],
+  back: [(Str, Str)],
+) {
+  require contract.space.can_rename(pairs), back == pairs.map(pair => (pair.1, pair.0))
+  claim contract.renamed(pairs).renamed(back) == contract
+
+  renamed = contract.renamed(pairs)
+  spaces.renaming_back_restores_the_variables(contract.space, pairs, renamed.space, back)
+  spaces.variables_identify_a_space(renamed.renamed(back).space, contract.space)
 }

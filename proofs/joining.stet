@@ -202,3 +202,35 @@ internal proof fn groups_can_be_joined(a: Space, left: [Space], b: Space, right:
     prove includes_all(space, left) and includes_all(space, right)
   }
 }
+
+internal proof fn listed_variables_are_included(outer: Space, inner: Space) {
+  require every variable in inner.declared() { outer.declared().has(variable) }
+  claim includes(outer, inner)
+
+  prove every at, axis in inner.axes {
+    inner.declared()[at] == Variable { name: axis.name, domain: axis.domain }
+  }
+}
+
+internal proof fn projecting_keeps_values(outer: spaces.Case, inner: spaces.Case) {
+  require includes(outer.space, inner.space)
+  require every axis in inner.space.axes { inner.get(axis.name) == outer.get(axis.name) }
+  claim projected(outer.space, inner.space, outer.number) == inner.number
+
+  projecting_keeps_positions(outer.space, inner.space, outer.number)
+  prove every axis in inner.space.axes {
+    position_for(outer.space, axis, outer.number) == axis.position_in(inner.number)
+  } by {
+    if outer.space.axes.first_where(each => each.name == axis.name) is some(same) {
+      prove same.domain == axis.domain
+      prove inner.get(axis.name) == axis.value_in(inner.number)
+      prove outer.get(axis.name) == same.value_in(outer.number)
+    }
+  }
+
+  spaces.all_positions_identify_a_case(
+    inner.space,
+    projected(outer.space, inner.space, outer.number),
+    inner.number,
+  )
+}

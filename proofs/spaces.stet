@@ -229,3 +229,31 @@ proof fn names_make_no_cases(a: [Variable], b: [Variable]) {
 
   if a.size > 0 { names_make_no_cases(a[..a.size - 1], b[..b.size - 1]) }
 }
+
+internal proof fn renaming_back_restores_the_variables(
+  space: Space,
+  pairs: [(Str, Str)],
+  renamed: Space,
+  back: [(Str, Str)],
+) {
+  require space.can_rename(pairs), renamed.declared() == space.declared_after(pairs)
+  require back == pairs.map(pair => (pair.1, pair.0))
+  claim renamed.declared_after(back) == space.declared() and renamed.can_rename(back)
+
+  prove renamed.axes.size == space.axes.size and every at, axis in space.axes {
+    renamed.declared()[at] == space.declared_after(pairs)[at]
+      and renamed.axes[at].name == new_name(pairs, axis.name)
+      and renamed.axes[at].domain == axis.domain
+  }
+
+  prove every pair in pairs { new_name(pairs, pair.0) == pair.1 }
+  prove every pair in pairs {
+    any at in 0..space.axes.size {
+      space.axes[at].name == pair.0 and renamed.axes[at].name == pair.1
+    }
+  }
+
+  prove back.all_distinct(pair => pair.0)
+  prove every at, axis in space.axes { new_name(back, renamed.axes[at].name) == axis.name }
+  prove renamed.declared_after(back) == space.declared()
+}
