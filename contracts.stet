@@ -502,10 +502,12 @@ pub fn Contract.hiding(self, variables: [Str]) -> Contract fails UnknownVariable
   // The hidden variables could have any values, so only the weakest verdict can be relied on.
   var weakest = List.filled(space.case_count, Verdict.broken)
   for case, verdict in @verdicts {
+    // Each case so far meets the summary's verdict for it.
     invariant every done in 0..case {
       fault_of(@verdicts[done], weakest[projection.exact(done)]) is none
     }
 
+    // And none is weaker than it has to be.
     invariant every at, so_far in weakest {
       so_far == :broken
         or any done in 0..case { projection.exact(done) == at and @verdicts[done] == so_far }

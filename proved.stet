@@ -118,15 +118,10 @@ pub proof fn missing_part_completes_the_system(
 
   missing = missing_part(system, existing)
   space = missing.space
-  joining.joint_space_is_the_least(space, [system.space] + spaces_of(existing))
-  prove includes(space, system.space) and includes_all(space, spaces_of(existing))
   dividing_in(space, system, existing, missing)
   prove spaces_of(all) == spaces_of(existing) + [space]
-  the_widest_space_joins_the_others(space, spaces_of(all))
   whole = compose(all)
   composing_in(space, all, whole)
-  joining.joint_space_is_the_least(whole.space, spaces_of(all))
-  prove includes(whole.space, space)
   the_widest_space_joins_the_others(whole.space, [whole.space, system.space])
   prove whole.refines_in(space, system)
 }
@@ -151,7 +146,6 @@ pub proof fn missing_part_is_the_least_demanding(
   whole = compose(all)
   missing = missing_part(system, existing)
   prove spaces_of(all) == spaces_of(existing) + [candidate.space]
-  prove includes_all(space, spaces_of(existing)) and includes(space, candidate.space)
   composing_in(space, all, whole)
   dividing_in(space, system, existing, missing)
   prove whole.refines_in(space, system) == candidate.refines_in(space, missing)
@@ -165,7 +159,6 @@ pub proof fn only_a_contracts_own_variables_count(contract: Contract, own: Case,
   claim contract.verdict(wider) == contract.verdict(own)
 
   joining.projecting_keeps_values(wider, own)
-  joining.projecting_to_itself_changes_nothing(own.space)
 }
 
 // Both of the contracts that were compared can judge a refusal's case, and they disagree on it.
@@ -176,10 +169,6 @@ pub proof fn a_refusal_can_be_put_to_each_contract(
 ) {
   require candidate.why_not_replace(original) == refusal
   claim candidate.verdict(refusal.case) != original.verdict(refusal.case)
-
-  joining.joint_space_is_the_least(refusal.case.space, [candidate.space, original.space])
-  prove includes(refusal.case.space, candidate.space)
-    and includes(refusal.case.space, original.space)
 }
 
 pub proof fn a_subsystem_can_replace_its_summary(subsystem: Contract, hidden: [Str]) {
@@ -188,7 +177,6 @@ pub proof fn a_subsystem_can_replace_its_summary(subsystem: Contract, hidden: [S
 
   summary = subsystem.hiding(hidden)
   joining.listed_variables_are_included(subsystem.space, summary.space)
-  the_widest_space_joins_the_others(subsystem.space, [subsystem.space, summary.space])
   joining.projecting_to_itself_changes_nothing(subsystem.space)
   prove subsystem.refines_in(subsystem.space, summary)
 }
@@ -204,9 +192,7 @@ pub proof fn a_summary_replaces_what_its_subsystem_does(
   claim summary.can_replace(other) == subsystem.can_replace(other)
 
   joining.listed_variables_are_included(subsystem.space, summary.space)
-  prove includes(subsystem.space, other.space)
   the_widest_space_joins_the_others(subsystem.space, [subsystem.space, other.space])
-  the_widest_space_joins_the_others(summary.space, [summary.space, other.space])
   joining.projecting_to_itself_changes_nothing(subsystem.space)
   joining.projecting_to_itself_changes_nothing(summary.space)
   joining.projections_are_cases(subsystem.space, summary.space)

@@ -247,11 +247,6 @@ fn check_variables(variables: [Variable]) {
 
   for at, variable in variables {
     invariant every done in 0..at {
-      variables[done].domain.size() == 0
-        or is_well_formed(variables[done].name, variables[done].domain)
-    }
-
-    invariant every done in 0..at {
       every other in variables { not variables[done].domain.has(:word(other.name)) }
     }
 
@@ -421,13 +416,10 @@ internal fn Space.renamed(self, pairs: [(Str, Str)]) -> Space {
   old_names = pairs.map(pair => pair.0)
   @check_declared(old_names)
   for at, name in old_names {
-    invariant pairs[..at].all_distinct(pair => pair.0)
-
     if old_names[..at].has(name) { fail RenamedTwice { name } }
   }
 
   variables = @axes.map(axis => Variable { name: new_name(pairs, axis.name), domain: axis.domain })
-  prove variables == @declared_after(pairs)
   proof strides_count_combinations(self, @axes.size)
   proof names_make_no_cases(variables, @declared())
   Space(variables, max_cases: @case_count)

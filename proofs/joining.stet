@@ -19,13 +19,9 @@ proof fn positions_read_back(outer: Space, inner: Space, case: Size, count: Int,
     last = inner.axes[count - 1]
     position = position_for(outer, last, case)
     before = inner.axes[..count - 1].sum(axis => position_for(outer, axis, case) * axis.stride)
-    prove 0 <= position < last.size
-    prove total == before + position * last.stride
     index_splits(later, position, last.size)
     positions_read_back(outer, inner, case, count - 1, later * last.size + position)
     index_splits(later * last.size + position, before, last.stride)
-    mul_monotonic(position + 1, last.size, last.stride)
-    prove total + later * stride == before + (later * last.size + position) * last.stride
   }
 }
 
@@ -112,10 +108,6 @@ proof fn spaces_that_hold_them_all(given: [Space], variables: [Variable]) {
 proof fn variables_make_the_union(space: Space, given: [Space]) {
   require are_variables_of(space.declared(), given)
   claim is_union(space, given)
-
-  prove every at, axis in space.axes {
-    space.declared()[at] == Variable { name: axis.name, domain: axis.domain }
-  }
 }
 
 proof fn totals_only_grow(digits: [Digit], case: Size, count: Int) {
@@ -142,9 +134,8 @@ internal proof fn joint_spaces_are_equal(a: Space, given: [Space], b: Space, reo
   require every space in reordered { given.has(space) }
   claim a == b
 
-  joint_space_is_the_least(a, given)
-  joint_space_is_the_least(b, reordered)
   prove includes_all(a, reordered) and includes_all(b, given)
+
   if is_sorted(a) and is_sorted(b) { sorted_spaces_are_equal(a, b) }
 }
 
@@ -158,25 +149,10 @@ internal proof fn joining_in_groups(
   require is_joint(a, left), is_joint(b, right), is_joint(joint, [a, b])
   claim is_joint(joint, left + right)
 
-  joint_space_is_the_least(a, left)
-  joint_space_is_the_least(b, right)
-  joint_space_is_the_least(joint, [a, b])
-  prove includes(joint, a) and includes(joint, b)
   prove includes_all(joint, left + right)
-  prove every axis in a.axes {
-    any each in left { each.has(axis.name, axis.domain) }
-  }
 
   prove every axis in b.axes {
     any each in right { each.has(axis.name, axis.domain) }
-  }
-
-  prove every axis in joint.axes {
-    a.has(axis.name, axis.domain) or b.has(axis.name, axis.domain)
-  }
-
-  prove every axis in joint.axes {
-    any each in left + right { each.has(axis.name, axis.domain) }
   }
 }
 
@@ -184,8 +160,6 @@ internal proof fn groups_can_be_joined(a: Space, left: [Space], b: Space, right:
   require is_joint(a, left), is_joint(b, right), can_join(left + right)
   claim can_join([a, b])
 
-  joint_space_is_the_least(a, left)
-  joint_space_is_the_least(b, right)
   prove every space in left { space.case_count <= a.case_count } by {
     a_wider_space_has_more_cases(a, space)
   }
@@ -193,23 +167,11 @@ internal proof fn groups_can_be_joined(a: Space, left: [Space], b: Space, right:
   prove every space in right { space.case_count <= b.case_count } by {
     a_wider_space_has_more_cases(b, space)
   }
-
-  prove every space: Space {
-    if includes_all(space, left + right) and is_small_enough(space, left + right) {
-      includes_all(space, [a, b]) and is_small_enough(space, [a, b])
-    }
-  } by {
-    prove includes_all(space, left) and includes_all(space, right)
-  }
 }
 
 internal proof fn listed_variables_are_included(outer: Space, inner: Space) {
   require every variable in inner.declared() { outer.declared().has(variable) }
   claim includes(outer, inner)
-
-  prove every at, axis in inner.axes {
-    inner.declared()[at] == Variable { name: axis.name, domain: axis.domain }
-  }
 }
 
 internal proof fn projecting_keeps_values(outer: spaces.Case, inner: spaces.Case) {

@@ -30,7 +30,6 @@ proof fn composing_in(space: Space, parts: [Contract], whole: Contract) {
       and whole.assumes_in(space, case) == (is_assumed or is_forbidden)
   }
 
-  joining.joint_space_is_the_least(whole.space, spaces_of(parts))
   reading_through(space, whole.space, parts)
 }
 
@@ -43,7 +42,6 @@ proof fn merging_in(space: Space, viewpoints: [Contract], merged: Contract) {
     merged.forbids_in(space, case) == is_forbidden and merged.assumes_in(space, case) == is_assumed
   }
 
-  joining.joint_space_is_the_least(merged.space, spaces_of(viewpoints))
   reading_through(space, merged.space, viewpoints)
 }
 
@@ -60,9 +58,6 @@ proof fn dividing_in(space: Space, system: Contract, existing: [Contract], missi
         == (is_needed and (system.forbids_in(space, case) or lets_a_part_down))
   }
 
-  joining.joint_space_is_the_least(missing.space, [system.space] + spaces_of(existing))
-  prove includes_all(space, [system.space] + spaces_of(existing))
-  prove includes(missing.space, system.space) and includes_all(missing.space, spaces_of(existing))
   reading_through(space, missing.space, existing)
   joining.projecting_twice(space, missing.space, system.space)
 }

@@ -171,12 +171,7 @@ proof fn one_variable_multiplies_the_cases(variables: [Variable], at: Int) {
   claim combinations(variables) == combinations(variables.without(at)) * variables[at].domain.size()
 
   last = variables.size - 1
-  if at < last {
-    one_variable_multiplies_the_cases(variables[..last], at)
-    prove variables.without(at)[..last - 1] == variables[..last].without(at)
-  } else {
-    prove variables.without(at) == variables[..last]
-  }
+  if at < last { one_variable_multiplies_the_cases(variables[..last], at) }
 }
 
 proof fn fewer_variables_give_fewer_cases(fewer: [Variable], all: [Variable]) {
@@ -189,7 +184,6 @@ proof fn fewer_variables_give_fewer_cases(fewer: [Variable], all: [Variable]) {
     before = fewer[..fewer.size - 1]
     one_variable_multiplies_the_cases(all, at)
     fewer_variables_give_fewer_cases(before, all.without(at))
-    mul_monotonic(combinations(before), combinations(all.without(at)), last.domain.size())
   }
 }
 
@@ -219,7 +213,6 @@ internal proof fn variables_identify_a_space(a: Space, b: Space) {
     stride_at(a.axes, a.case_count, at) == stride_at(b.axes, b.case_count, at)
   } by {
     strides_count_combinations(a, at)
-    strides_count_combinations(b, at)
   }
 }
 
@@ -246,7 +239,6 @@ internal proof fn renaming_back_restores_the_variables(
       and renamed.axes[at].domain == axis.domain
   }
 
-  prove every pair in pairs { new_name(pairs, pair.0) == pair.1 }
   prove every pair in pairs {
     any at in 0..space.axes.size {
       space.axes[at].name == pair.0 and renamed.axes[at].name == pair.1
