@@ -1,7 +1,8 @@
 # contracts
 A Stet package for assume-guarantee contracts. A contract says what a component assumes and what it
 promises in return, as conditions on a few variables with small sets of values. You can compose
-contracts, merge viewpoints, test a replacement, and calculate what a missing part must do.
+contracts, merge viewpoints, test a replacement, and calculate what a missing part must do. Each part
+can declare just its own variables, and parts are wired together by name.
 
 Add it to a project with `stet add DIR local/contracts`, where DIR is this folder.
 
@@ -40,21 +41,87 @@ It prints:
 
 demo/main.stet is a longer example. `stet build demo/main.stet -o tmp/demo` builds it.
 
+## Building a system from parts
+```stet
+import local/contracts { Contract, Space, Variable, compose, missing_part }
+
+fn main() {
+  supply = Variable.range("supply", 0, 15)
+  rail = Variable.range("rail", 0, 7)
+  steady = Variable.flag("steady")
+
+  regulator = Contract(Space([supply, rail]), assume: "9 <= supply <= 12", promise: "rail == 5")
+  oscillator = Contract(Space([steady, rail]), assume: "rail == 5", promise: "steady")
+
+  // The two share `rail`. Once they're wired together, nothing else needs it.
+  clock = compose([regulator, oscillator]).hiding(["rail"])
+  Console.print("{clock}")
+
+  // The same subsystem is used twice, on one supply.
+  pair = compose([clock.renamed([("steady", "left")]), clock.renamed([("steady", "right")])])
+  Console.print("{pair}")
+
+  // A requirement is limited first, and only then sheds what it no longer mentions.
+  wanted = missing_part(clock, [oscillator]).limited_to(["supply", "rail"]).hiding(["steady"])
+  Console.print("{wanted}")
+}
+```
+
+It prints:
+
+    assume 9 <= supply <= 12; promise steady
+    assume 9 <= supply <= 12; promise left and right
+    assume 9 <= supply <= 12; promise rail == 5
+
+Composing, merging, testing a replacement and finding the missing part all accept contracts from
+different spaces. Variables with the same name are one variable, and a contract says the same
+whatever the values of those that it lacks. The result, or a refusal's case, is in the *joint space*.
+If the spaces are all equal, it's that space. Otherwise it has all their variables, in ASCII order of
+name. A call fails with `DifferentSpaces` if:
+
+| Case | When |
+|-|-|
+| `:declared_differently(name)` | A shared name differs in its kind, its values or their order. A range isn't a list of numbers. |
+| `:word_and_variable(name)` | One space's word is another's variable. |
+| `:too_many_cases(limit)` | The joint space would have more than 100 million cases, and more than each space given. |
+| `:missing(name)` | `verdict` is given a case that lacks one of the contract's variables. |
+
+`==` needs equal spaces, with the variables in the same order. To compare just the meanings, ask
+whether each contract can replace the other.
+
+### When to hide, and when to limit
+| | `a.hiding(names)` | `a.limited_to(names)` |
+|-|-|-|
+| Use it on | What you have: a finished subsystem | What you need: a missing part, or another requirement |
+| You name | The variables that go | The variables that stay |
+| The space | Lacks the hidden variables, whose names are free again | Is the same |
+| It assumes or forbids a case if `a` does | For all values of the hidden variables | For some values of the other variables |
+| So | `a` can replace the result | The result can replace `a` |
+
+Hide a variable only when every part that uses it has been composed, since a later variable of that
+name has nothing to do with it. Hiding as you go keeps a long chain of parts small.
+
+Hiding alone weakens a requirement, so a part that meets the summary may not complete the system.
+Limit it first. Hiding the variables that it no longer mentions then loses nothing.
+
 ## Calls
 | Call | What it gives |
 |-|-|
-| `Space(variables)` | All of a system's variables. Each is a `Variable.flag`, `.range`, `.numbers` or `.words`. |
-| `Contract(space, assume, promise)` | A contract. Two are `==` when they mean the same. |
+| `Space(variables)` | A part's or a system's variables. Each is a `Variable.flag`, `.range`, `.numbers` or `.words`. |
+| `space.variables()` | Those variables, in order. A contract's space is `a.space`. |
+| `Contract(space, assume, promise)` | A contract. Two are `==` when their spaces are equal and they mean the same. |
 | `compose(parts)` | The contract of the system that the parts make. |
 | `merge(viewpoints)` | One contract for a part that has to meet them all. |
 | `a.can_replace(b)` | Whether `a` assumes no more than `b`, and promises no less. |
 | `a.why_not_replace(b)` | A `Refusal` with a `fault` and a `case`, or none if it can. |
 | `missing_part(system, existing)` | The least demanding contract that completes the system. |
 | `a.limited_to(names)` | The least demanding replacement for `a` that mentions only those variables. |
+| `a.hiding(names)` | A summary of `a`, in a space without those variables. |
+| `a.renamed([(old, new), …])` | The same contract under new names. The pairs apply all at once. It fails with `UnknownVariable`, `RenamedTwice` or a `SpaceError`. |
 | `a.impossible_case(outputs)` | A case that's forbidden whatever the outputs are set to, or none. |
 | `a.assumption()`, `a.promise()` | Conditions that make the same contract again. `"{a}"` prints both. |
 | `space.case_of(values)` | The case with those values, or none. `case.get(name)` and `case.values()` read one. |
-| `a.verdict(case)` | `:not_assumed`, `:kept` or `:broken`. |
+| `a.verdict(case)` | `:not_assumed`, `:kept` or `:broken`, for any case that has all of `a`'s variables. |
 
 Contracts don't say which variables a part controls. So a missing part, a merge or an accepted
 replacement may ask for something that no real part can do, such as raising the supply voltage.
@@ -83,6 +150,9 @@ A mistake, such as a misspelled name, fails with an `InvalidCondition` that give
 A case is one value for each variable, and a contract takes a byte for each case. `Space` refuses
 more than 100 million cases, unless you pass a larger `max_cases`. With a million:
 - Most calls take some tens of milliseconds, or a few tenths of a second with twenty variables.
+- Contracts from different spaces take several times as long as those in one, and the time grows with
+  the number of variables that each has. Only the result takes a byte for each joint case. At 100
+  million, composing seven parts of two variables takes about five seconds, and hiding about two.
 - `Contract(…)` works out its conditions in every case, so its time also grows with their length.
   One of 30 KB takes about ten seconds.
 - Putting a contract into words takes up to several seconds. The text has no arithmetic, so it can
@@ -93,20 +163,34 @@ Printing also slows down as a variable gets more values. `x == y` takes a second
 each, and eight times as long whenever they double.
 
 ## What's proved
-- Composing gives the same contract in any order, and in any grouping.
+These hold for contracts from different spaces too, whenever the calls can join them.
+- A call joins its contracts exactly when some space within the limit has all their variables,
+  declared alike. Its result is in the joint space, as that's described above.
+- A contract judges a case exactly when that has all of its variables, declared alike, and only
+  their values count. Composing, merging, replacing and the missing part read each contract that way.
+- Composing gives the same contract in any order, and in any grouping. A group can be too large
+  to join by itself, though, if only a larger part outside it raised the limit.
 - Two contracts in one space are `==` exactly when each can replace the other.
-- A replacement is accepted exactly when it assumes no more and promises no less. Swapping it for a
-  part gives a system that can replace the old system.
+- A replacement is accepted exactly when it assumes no more and promises no less, in any space that
+  has the variables of both. Swapping it for a part gives a system that can replace the old system.
 - A refusal's case really has the fault that the refusal names, and no earlier case has a fault.
+  Both contracts can judge it.
 - The missing part, composed with the existing ones, meets the system's contract. Any other part
   does so exactly when it can replace the missing part.
 - A contract can replace a merge exactly when it can replace each viewpoint.
+- A summary has the remaining variables, in order, and assumes or forbids a case exactly when the
+  original does for all hidden values. A subsystem can replace its summary, and the summary can
+  replace just the contracts over the remaining variables that the subsystem can.
+- Renaming succeeds exactly when the old names are known and distinct, and a space would accept the
+  result. It keeps each variable's place and values, and every verdict. Renaming back gives an equal
+  contract.
 - What `limited_to` returns can replace the original, mentions no other variable, and is the least
-  demanding contract that does both.
+  demanding contract in its space that does both.
 - `impossible_case` finds a case exactly when there is one, and that case is forbidden whatever the
   outputs are.
 - None of those calls panics.
-- `Space(…)` never hangs or panics, and makes no space with more than `max_cases` cases.
+- `Space(…)` never hangs or panics, and makes no space with more than `max_cases` cases. It accepts
+  every good declaration within that limit, and `variables()` gives them back.
 - Each combination of a space's values is exactly one case. No two variables have the same name,
   none lists a value twice, and no word is also a variable's name.
 - `Contract(…)` accepts or refuses any text, without a hang or a panic. That leaves out running out
@@ -117,7 +201,8 @@ each, and eight times as long whenever they double.
   arithmetic is exact and never overflows.
 
 The proofs don't cover running out of memory. The laws about several calls are in proved.stet, and
-tests/model.tests also compares the operations with the textbook definitions.
+tests/model.tests also compares the operations with the textbook definitions. tests/wiring.tests
+compares drawn parts with the same conditions written in one space.
 
 ## What's only tested
 - That a condition is read as the table above says, and that its comparisons and logic are worked
@@ -125,8 +210,8 @@ tests/model.tests also compares the operations with the textbook definitions.
   another way, and tests/shapes.tests does so with many variables and long lists of values.
 - That a good condition is accepted and a bad one refused, and the line and column of a mistake.
   The proof about overflow would allow refusing too much, so tests try both sides of that limit.
-- That `Variable.words` and the like keep the values that they're given, that good declarations
-  are accepted, up to the limit on cases, and which names are allowed.
+- That `Variable.words` and the like keep the values that they're given, and which names are allowed.
+- Which failure, and which name, is given when a join, a verdict or a renaming is refused.
 - All printed text. `assumption()` and `promise()` are read back in drawn spaces of up to 1,500
   cases, and for one contract of ten million. The text of a limited contract is read without the
   other variables.

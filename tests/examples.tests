@@ -210,8 +210,8 @@ test "a part that can't reach far enough is found out once it's limited to what 
   missing = missing_part(Contract(space, "true", "out == 5"), [buffer])
   expect missing.limited_to(["drive"]).impossible_case(["drive"]) is not none
 
-  // Without that, `out` counts as an input, and any other `drive` escapes the assumption. NOTES.md
-  // asks whether it should.
+  // Without that, `out` counts as an input, and any other `drive` escapes the assumption.
+  // README.md states this limit.
   expect missing.impossible_case(["drive"]) is none
 }
 
