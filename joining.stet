@@ -69,7 +69,7 @@ internal fn union(given: [Space]) -> Space fails DifferentSpaces {
   variables = distinct_variables(given)
   proof spaces_that_hold_them_all(given, variables)
 
-  // A space that's been given already has its owner's leave to be that large.
+  // A caller who raised `max_cases` for one of these spaces has already accepted that many cases.
   var max_cases: Size = default_max_cases
   for at, space in given {
     invariant max_cases >= default_max_cases
