@@ -1,6 +1,6 @@
 // Builds a chain from copies of one stage, each of which has only its own two variables. The
-// argument is the number of variables in the joint space, which have ten values each. With 8, it
-// reaches the limit on cases.
+// argument is the number of variables in the joint space, which have ten values each. The default,
+// which is 8, reaches the limit on cases.
 
 import contracts { Contract, Space, Variable, compose, merge, missing_part }
 
@@ -13,7 +13,7 @@ fn digits(names: [Str]) -> Space { Space(names.map(name => Variable.range(name, 
 fn main() {
   count = match Env.args() {
     [argument] => argument.to_int() else panic("expected a number of variables")
-    else => 7
+    else => 8
   }
 
   last = "v{count - 1}"
