@@ -37,7 +37,12 @@ It prints:
 
     assume 9 <= supply <= 12; promise rail == 5
     true
-    it assumes more: only the original covers supply = 9, rail = 0, steady = false
+    it assumes more: only the original covers supply = 9
+
+A refusal's text leaves out each variable that makes no difference, meaning that changing just its
+value, to any other, gives the same fault. If none would stay, it lists them all. Changing several at
+once may still end the fault. `refusal.case` is the whole case, which here prints as
+`supply = 9, rail = 0, steady = false`.
 
 demo/main.stet is a longer example. `stet build demo/main.stet -o tmp/demo` builds it.
 
@@ -113,7 +118,7 @@ Limit it first. Hiding the variables that it no longer mentions then loses nothi
 | `compose(parts)` | The contract of the system that the parts make. |
 | `merge(viewpoints)` | One contract for a part that has to meet them all. |
 | `a.can_replace(b)` | Whether `a` assumes no more than `b`, and promises no less. |
-| `a.why_not_replace(b)` | A `Refusal` with a `fault` and a `case`, or none if it can. |
+| `a.why_not_replace(b)` | A `Refusal` with a `fault`, a `case` and the names that are `left_out` of its text, or none if it can. |
 | `missing_part(system, existing)` | The least demanding contract that completes the system. |
 | `a.limited_to(names)` | The least demanding replacement for `a` that mentions only those variables. |
 | `a.hiding(names)` | A summary of `a`, in a space without those variables. |

@@ -13,7 +13,7 @@ part proofs/contracts
 import ./covers { Role }
 import ./joining { Projection, can_join, includes, is_joint, projected }
 import ./parser
-import ./spaces
+import ./spaces { Axis }
 import ./wording
 
 pub type Case = spaces.Case
@@ -201,19 +201,21 @@ pub type Fault =
   | assumes_more   // The original's assumption holds in the case, and the candidate's doesn't.
   | promises_less  // The original forbids the case, and the candidate allows it.
 
-pub data Refusal { fault: Fault, case: Case }
+// The case is whole, and `left_out` names those of its variables that the text doesn't list.
+pub data Refusal { fault: Fault, case: Case, left_out: List<Text> = [] }
 
 Refusal is Shown {
   fn text(self) -> Text {
+    values = @case.text_without(@left_out)
     match @fault {
-      :assumes_more => "it assumes more: only the original covers {@case}"
-      :promises_less => "it promises less: only the original rules out {@case}"
+      :assumes_more => "it assumes more: only the original covers {values}"
+      :promises_less => "it promises less: only the original rules out {values}"
     }
   }
 }
 
 // Returns a case of the joint space that shows why this contract can't replace the original, or
-// none if it can.
+// none if it can. The refusal's text leaves out the variables that make no difference.
 pub fn Contract.why_not_replace(self, original: Contract) -> Refusal? fails DifferentSpaces {
   claim never panics
   claim succeeds == can_join([@space, original.space])
@@ -248,12 +250,13 @@ pub fn Contract.why_not_replace(self, original: Contract) -> Refusal? fails Diff
   proof joining.projecting_to_itself_changes_nothing(@space)
   if @space == original.space {
     proof refining_is_the_same_in_any_space(self, original, @space)
-    return first_refusal(@space, self, original)
+    return shortened(try first_refusal(@space, self, original), self, original)
   }
 
   space = joining.union([@space, original.space])
   proof refining_is_the_same_in_any_space(self, original, space)
-  first_refusal(space, @view_from(space), original.view_from(space))
+  (ours, theirs) = (@view_from(space), original.view_from(space))
+  shortened(try first_refusal(space, ours, theirs), ours, theirs)
 }
 
 fn first_refusal<T: Table>(space: Space, candidate: T, original: T) -> Refusal? {
@@ -278,6 +281,31 @@ fn first_refusal<T: Table>(space: Space, candidate: T, original: T) -> Refusal? 
   none
 }
 
+// Leaves out each variable that gives the same fault at all its values, unless they all do.
+fn shortened<T: Table>(take refusal: Refusal, candidate: T, original: T) -> Refusal {
+  proved require fills(candidate, refusal.case.space), fills(original, refusal.case.space)
+
+  axes = refusal.case.space.axes
+  var left_out = List<Text>()
+  for axis in axes {
+    if keeps_fault(refusal, axis, candidate, original) { left_out.push(axis.name) }
+  }
+
+  if left_out.size == axes.size { left_out.clear() }
+  Refusal { ..refusal, left_out }
+}
+
+fn keeps_fault<T: Table>(refusal: Refusal, axis: Axis, candidate: T, original: T) -> Bool {
+  proved require fills(candidate, refusal.case.space), fills(original, refusal.case.space)
+
+  for position in 0..axis.size {
+    case = axis.moved_to(position, refusal.case.number)
+    if fault_of(candidate.at(case), original.at(case)) != refusal.fault { return false }
+  }
+
+  true
+}
+
 table fault_of(candidate: Verdict, original: Verdict) -> Fault? {
   :not_assumed | :kept or :broken => :assumes_more
   :kept        | :broken          => :promises_less
@@ -297,7 +325,10 @@ pub fn Contract.can_replace(self, original: Contract) -> Bool fails DifferentSpa
     }
   }
 
-  @why_not_replace(original) is none
+  // Calling `why_not_replace` would be slower, since it may go on to try every value of a variable.
+  if @space == original.space { return first_refusal(@space, self, original) is none }
+  space = joining.union([@space, original.space])
+  first_refusal(space, @view_from(space), original.view_from(space)) is none
 }
 
 // Composing or merging needs at least one contract, to say what the variables are.

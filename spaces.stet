@@ -117,6 +117,11 @@ internal data Axis { name: Text, domain: Domain, size: Size, stride: Size }
 // Returns which of its values this variable has in a case.
 internal fn Axis.position_in(self, case: Size) -> Size { case / @stride % @size }
 
+// Returns the case that's like this one, except that this variable has the value at that position.
+internal fn Axis.moved_to(self, position: Size, case: Size) -> Size {
+  case + (position - @position_in(case)) * @stride
+}
+
 fn Axis.position_of(self, value: Value) -> Size? {
   claim (result is not none) == @domain.has(value)
   claim if result is some(position) { position < @size and @domain.value_at(position) == value }
@@ -284,9 +289,15 @@ pub type Case { internal readonly space: Space, internal readonly number: Size }
 Case is Equal
 
 Case is Shown {
-  fn text(self) -> Text {
-    @space.axes.map(axis => "{axis.name} = {axis.value_in(@number)}").join(", ")
-  }
+  fn text(self) -> Text { @text_without([]) }
+}
+
+internal fn Case.text_without(self, names: [Text]) -> Text {
+  @space.axes
+    .filter_map(axis => {
+      if names.has(axis.name) { none } else { "{axis.name} = {axis.value_in(@number)}" }
+    })
+    .join(", ")
 }
 
 internal fn Axis.value_in(self, case: Size) -> Value { @domain.value_at(@position_in(case)) }

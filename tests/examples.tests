@@ -15,9 +15,10 @@ fn regulator() -> Contract {
   Contract(board(), assume: "9 <= supply <= 12", promise: "rail == 5")
 }
 
-fn refusal(candidate: Contract, original: Contract) -> Text {
-  reason = candidate.why_not_replace(original) else return "accepted"
-  "{reason}"
+// Returns a refusal's text, and that of its whole case.
+fn refusal(candidate: Contract, original: Contract) -> (Text, Text) {
+  reason = candidate.why_not_replace(original) else panic("it was accepted")
+  ("{reason}", "{reason.case}")
 }
 
 test "a contract judges a case" {
@@ -65,19 +66,34 @@ test "a replacement may assume less and promise more" {
 
 test "a refusal shows a case" {
   expect refusal(contract("9 <= supply <= 11", "rail == 5"), regulator())
-    == "it assumes more: only the original covers supply = 12, rail = 0, steady = false"
+    == (
+      "it assumes more: only the original covers supply = 12",
+      "supply = 12, rail = 0, steady = false",
+    )
   expect refusal(contract("true", "rail in [5, 6]"), regulator())
-    == "it promises less: only the original rules out supply = 9, rail = 6, steady = false"
+    == (
+      "it promises less: only the original rules out supply = 9, rail = 6",
+      "supply = 9, rail = 6, steady = false",
+    )
 }
 
 test "a refusal shows the first faulty case, and one with both faults assumes more" {
   // The first variable changes fastest, so supply = 12 comes before rail = 1.
   expect refusal(contract("not (supply == 12 or rail == 1)", "rail == 5"), regulator())
-    == "it assumes more: only the original covers supply = 12, rail = 0, steady = false"
+    == (
+      "it assumes more: only the original covers supply = 12",
+      "supply = 12, rail = 0, steady = false",
+    )
   expect refusal(contract("supply != 12", "rail == 5 or supply == 10"), regulator())
-    == "it promises less: only the original rules out supply = 10, rail = 0, steady = false"
+    == (
+      "it promises less: only the original rules out supply = 10, rail = 0",
+      "supply = 10, rail = 0, steady = false",
+    )
   expect refusal(contract("false", "true"), contract("true", "false"))
-    == "it assumes more: only the original covers supply = 0, rail = 0, steady = false"
+    == (
+      "it assumes more: only the original covers supply = 0, rail = 0, steady = false",
+      "supply = 0, rail = 0, steady = false",
+    )
 }
 
 test "a contract that assumes the impossible replaces nothing real" {
@@ -89,7 +105,8 @@ test "spaces of the same size aren't confused" {
   a = Contract(Space([Variable.flag("a")]), "true", "a")
   b = Contract(Space([Variable.flag("b")]), "true", "b")
   expect a != b
-  expect refusal(a, b) == "it promises less: only the original rules out a = true, b = false"
+  expect refusal(a, b)
+    == ("it promises less: only the original rules out a = true, b = false", "a = true, b = false")
   case = b.space.case_of([:flag(true)]) else panic("no such case")
   expect a.verdict(case) fails DifferentSpaces.missing("a")
 }
@@ -129,7 +146,10 @@ test "one part's promise takes care of another's assumption" {
 test "an assumption that no part takes care of is left to the surroundings" {
   sloppy = contract("9 <= supply <= 12", "4 <= rail <= 5")
   expect refusal(compose([sloppy, oscillator()]), contract("9 <= supply <= 12", "steady"))
-    == "it assumes more: only the original covers supply = 9, rail = 4, steady = false"
+    == (
+      "it assumes more: only the original covers supply = 9, rail = 4",
+      "supply = 9, rail = 4, steady = false",
+    )
 }
 
 test "two parts that each wait for the other promise nothing outright" {
