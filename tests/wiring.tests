@@ -1,7 +1,7 @@
 // Draws parts that each have some of six variables, in any order, and compares them with the same
 // conditions written in one space.
 
-import contracts { Contract, Space, Value, Variable, compose, merge, missing_part }
+import contracts { Contract, Fault, Space, Value, Variable, compose, merge, missing_part }
 import random { Rng }
 
 data Column { variable: Variable, values: List<Value> }
@@ -86,6 +86,51 @@ test "a replacement is judged as it would be in the joint space" (seed: u64) {
   refusal = candidate.written_in(space).why_not_replace(original.written_in(space))
   expect candidate.alone().why_not_replace(original.alone()) == refusal
   expect candidate.alone().can_replace(original.alone()) == (refusal is none)
+}
+
+// Puts a case to both contracts, as a user would by hand.
+fn fault_at(candidate: Contract, original: Contract, space: Space, values: [Value]) -> Fault? {
+  case = space.case_of(values) else panic("these values were declared")
+  (ours, theirs) = (candidate.verdict(case), original.verdict(case))
+  if theirs != :not_assumed and ours == :not_assumed { return :assumes_more }
+  if theirs == :broken and ours != :broken { :promises_less } else { none }
+}
+
+test "a refusal's text lists the variables that can change its fault, or else all" (seed: u64) {
+  var rng = random.new(seed)
+  parts = [draw_part(edit rng), draw_part(edit rng)]
+  var columns = all_columns()
+  rng.shuffle(edit columns)
+
+  // Each pair is compared as separate parts, and then in one space that isn't in order of name.
+  for (space, contracts) in [
+    (joint_space(parts), parts.map(part => part.alone())),
+    (space_of(columns), parts.map(part => part.written_in(space_of(columns)))),
+  ] {
+    refusal = contracts[0].why_not_replace(contracts[1]) else continue
+    values = refusal.case.values()
+    var all = List<Text>(), staying = List<Text>()
+    for at, variable in space.variables() {
+      column = columns.first_where(each => each.variable == variable) else panic("it was drawn")
+      makes_a_difference = column.values.any(value => {
+        var changed = copy values
+        changed[at] = value
+        fault_at(contracts[0], contracts[1], space, changed) != refusal.fault
+      })
+
+      all.push("{variable.name} = {values[at]}")
+      if makes_a_difference { staying.push(all[at]) }
+    }
+
+    opening = match refusal.fault {
+      :assumes_more => "it assumes more: only the original covers"
+      :promises_less => "it promises less: only the original rules out"
+    }
+
+    listed = if staying.is_empty() { all } else { staying }
+    expect "{refusal}" == "{opening} {listed.join(", ")}"
+    expect "{refusal.case}" == all.join(", ")
+  }
 }
 
 test "a part judges a wider case as it would if it had those variables" (seed: u64) {
