@@ -158,6 +158,8 @@ more than 100 million cases, unless you pass a larger `max_cases`. With a millio
 - Contracts from different spaces take several times as long as those in one, and the time grows with
   the number of variables that each has. Only the result takes a byte for each joint case. At 100
   million, composing seven parts of two variables takes about five seconds, and hiding about two.
+- To shorten a refusal, `why_not_replace` may try every value of each variable. That takes a few
+  tenths of a second if one has 100 million. `can_replace` doesn't do it.
 - `Contract(…)` works out its conditions in every case, so its time also grows with their length.
   One of 30 KB takes about ten seconds.
 - Putting a contract into words takes up to several seconds. The text has no arithmetic, so it can
@@ -180,6 +182,8 @@ These hold for contracts from different spaces too, whenever the calls can join 
   has the variables of both. Swapping it for a part gives a system that can replace the old system.
 - A refusal's case really has the fault that the refusal names, and no earlier case has a fault.
   Both contracts can judge it.
+- A variable is in a refusal's `left_out` exactly when changing just its value always gives the same
+  fault, and that isn't so of all the variables. Printing the rest is only tested.
 - The missing part, composed with the existing ones, meets the system's contract. Any other part
   does so exactly when it can replace the missing part.
 - A contract can replace a merge exactly when it can replace each viewpoint.
@@ -219,7 +223,8 @@ compares drawn parts with the same conditions written in one space.
 - Which failure, and which name, is given when a join, a verdict or a renaming is refused.
 - All printed text. `assumption()` and `promise()` are read back in drawn spaces of up to 1,500
   cases, and for one contract of ten million. The text of a limited contract is read without the
-  other variables.
+  other variables. A refusal's text, with its values and their order, is compared for drawn parts
+  with what changing each value by hand gives.
 
 Where a call isn't proved free of panics, as in printing, its indexes and arithmetic are checked at
 run time. Printing isn't proved to end.

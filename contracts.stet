@@ -214,6 +214,28 @@ Refusal is Shown {
   }
 }
 
+// Says whether this contract has this fault, and not the other one, whatever just the named
+// variable is changed to in a case.
+pub spec fn Contract.fails_whatever(
+  self,
+  name: Str,
+  original: Contract,
+  fault: Fault,
+  from: Case,
+) -> Bool {
+  space = from.space
+  every case in 0..space.case_count {
+    if space.differs_only_in([name], case, from.number) {
+      match fault {
+        :assumes_more => original.assumes_in(space, case) and not @assumes_in(space, case)
+        :promises_less => original.forbids_in(space, case)
+          and not @forbids_in(space, case)
+          and @assumes_in(space, case)
+      }
+    }
+  }
+}
+
 // Returns a case of the joint space that shows why this contract can't replace the original, or
 // none if it can. The refusal's text leaves out the variables that make no difference.
 pub fn Contract.why_not_replace(self, original: Contract) -> Refusal? fails DifferentSpaces {
@@ -247,16 +269,33 @@ pub fn Contract.why_not_replace(self, original: Contract) -> Refusal? fails Diff
     }
   }
 
+  // A variable is left out exactly when it makes no difference, and another one does.
+  claim if succeeds and result is some(refusal) {
+    axes = refusal.case.space.axes
+    would_one_stay = any axis in axes {
+      not @fails_whatever(axis.name, original, refusal.fault, refusal.case)
+    }
+
+    every axis in axes {
+      refusal.left_out.has(axis.name)
+        == (would_one_stay and @fails_whatever(axis.name, original, refusal.fault, refusal.case))
+    }
+  }
+
   proof joining.projecting_to_itself_changes_nothing(@space)
   if @space == original.space {
     proof refining_is_the_same_in_any_space(self, original, @space)
-    return shortened(try first_refusal(@space, self, original), self, original)
+    refusal = try first_refusal(@space, self, original)
+    proof tables_show_the_same_faults(refusal, self, original, self, original)
+    return shortened(refusal, self, original)
   }
 
   space = joining.union([@space, original.space])
   proof refining_is_the_same_in_any_space(self, original, space)
   (ours, theirs) = (@view_from(space), original.view_from(space))
-  shortened(try first_refusal(space, ours, theirs), ours, theirs)
+  refusal = try first_refusal(space, ours, theirs)
+  proof tables_show_the_same_faults(refusal, self, original, ours, theirs)
+  shortened(refusal, ours, theirs)
 }
 
 fn first_refusal<T: Table>(space: Space, candidate: T, original: T) -> Refusal? {
@@ -284,10 +323,29 @@ fn first_refusal<T: Table>(space: Space, candidate: T, original: T) -> Refusal? 
 // Leaves out each variable that gives the same fault at all its values, unless they all do.
 fn shortened<T: Table>(take refusal: Refusal, candidate: T, original: T) -> Refusal {
   proved require fills(candidate, refusal.case.space), fills(original, refusal.case.space)
+  claim never panics
+  claim result.fault == refusal.fault and result.case == refusal.case
+  claim every axis in refusal.case.space.axes {
+    result.left_out.has(axis.name)
+      == (is_always_faulty(refusal, axis.name, candidate, original)
+        and any other in refusal.case.space.axes {
+          not is_always_faulty(refusal, other.name, candidate, original)
+        })
+  }
 
   axes = refusal.case.space.axes
   var left_out = List<Text>()
-  for axis in axes {
+  for at, axis in axes {
+    invariant left_out.size <= at
+    invariant (left_out.size == at) == every done in 0..at {
+      is_always_faulty(refusal, axes[done].name, candidate, original)
+    }
+
+    invariant every index, each in axes {
+      left_out.has(each.name)
+        == (index < at and is_always_faulty(refusal, each.name, candidate, original))
+    }
+
     if keeps_fault(refusal, axis, candidate, original) { left_out.push(axis.name) }
   }
 
@@ -295,11 +353,29 @@ fn shortened<T: Table>(take refusal: Refusal, candidate: T, original: T) -> Refu
   Refusal { ..refusal, left_out }
 }
 
+spec fn is_always_faulty<T: Table>(refusal: Refusal, name: Str, candidate: T, original: T) -> Bool {
+  every case in 0..refusal.case.space.case_count {
+    if refusal.case.space.differs_only_in([name], case, refusal.case.number) {
+      fault_of(candidate.exact(case), original.exact(case)) == refusal.fault
+    }
+  }
+}
+
 fn keeps_fault<T: Table>(refusal: Refusal, axis: Axis, candidate: T, original: T) -> Bool {
   proved require fills(candidate, refusal.case.space), fills(original, refusal.case.space)
+  proved require refusal.case.space.axes.has(axis)
+  claim never panics
+  claim result == is_always_faulty(refusal, axis.name, candidate, original)
 
   for position in 0..axis.size {
-    case = axis.moved_to(position, refusal.case.number)
+    invariant every case in 0..refusal.case.space.case_count {
+      if refusal.case.space.differs_only_in([axis.name], case, refusal.case.number)
+          and axis.position_in(case) < position {
+        fault_of(candidate.exact(case), original.exact(case)) == refusal.fault
+      }
+    }
+
+    case = refusal.case.number_with(axis, position)
     if fault_of(candidate.at(case), original.at(case)) != refusal.fault { return false }
   }
 
@@ -326,8 +402,14 @@ pub fn Contract.can_replace(self, original: Contract) -> Bool fails DifferentSpa
   }
 
   // Calling `why_not_replace` would be slower, since it may go on to try every value of a variable.
-  if @space == original.space { return first_refusal(@space, self, original) is none }
+  proof joining.projecting_to_itself_changes_nothing(@space)
+  if @space == original.space {
+    proof refining_is_the_same_in_any_space(self, original, @space)
+    return first_refusal(@space, self, original) is none
+  }
+
   space = joining.union([@space, original.space])
+  proof refining_is_the_same_in_any_space(self, original, space)
   first_refusal(space, @view_from(space), original.view_from(space)) is none
 }
 

@@ -117,11 +117,6 @@ internal data Axis { name: Text, domain: Domain, size: Size, stride: Size }
 // Returns which of its values this variable has in a case.
 internal fn Axis.position_in(self, case: Size) -> Size { case / @stride % @size }
 
-// Returns the case that's like this one, except that this variable has the value at that position.
-internal fn Axis.moved_to(self, position: Size, case: Size) -> Size {
-  case + (position - @position_in(case)) * @stride
-}
-
 fn Axis.position_of(self, value: Value) -> Size? {
   claim (result is not none) == @domain.has(value)
   claim if result is some(position) { position < @size and @domain.value_at(position) == value }
@@ -301,6 +296,23 @@ internal fn Case.text_without(self, names: [Text]) -> Text {
 }
 
 internal fn Axis.value_in(self, case: Size) -> Value { @domain.value_at(@position_in(case)) }
+
+// Returns the number of the case that's like this one, but has a variable at this position.
+internal fn Case.number_with(self, axis: Axis, position: Size) -> Size {
+  proved require @space.axes.has(axis), position < axis.size
+  claim never panics
+  claim result < @space.case_count
+    and @space.differs_only_in([axis.name], result, @number)
+    and axis.position_in(result) == position
+  claim every case in 0..@space.case_count {
+    if @space.differs_only_in([axis.name], case, @number) and axis.position_in(case) == position {
+      case == result
+    }
+  }
+
+  proof moving_changes_one_variable(self, axis, position)
+  @number + (position - axis.position_in(@number)) * axis.stride
+}
 
 internal fn Space.case_at(self, number: Size) -> Case {
   require number < @case_count

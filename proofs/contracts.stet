@@ -27,3 +27,18 @@ proof fn refining_is_the_same_in_any_space(a: Contract, b: Contract, joint: Spac
     refining_is_the_same_in_a_wider_space(a, b, joint, space)
   }
 }
+
+// A variable makes a difference in two tables exactly when it does in the contracts that they show.
+proof fn tables_show_the_same_faults<T: Table>(
+  refusal: Refusal,
+  candidate: Contract,
+  original: Contract,
+  ours: T,
+  theirs: T,
+) {
+  require shows(ours, candidate, refusal.case.space), shows(theirs, original, refusal.case.space)
+  claim every axis in refusal.case.space.axes {
+    is_always_faulty(refusal, axis.name, ours, theirs)
+      == candidate.fails_whatever(axis.name, original, refusal.fault, refusal.case)
+  }
+}
