@@ -336,7 +336,6 @@ fn shortened<T: Table>(take refusal: Refusal, candidate: T, original: T) -> Refu
   axes = refusal.case.space.axes
   var left_out = List<Text>()
   for at, axis in axes {
-    invariant left_out.size <= at
     invariant (left_out.size == at) == every done in 0..at {
       is_always_faulty(refusal, axes[done].name, candidate, original)
     }

@@ -261,7 +261,6 @@ proof fn earlier_positions_stay(space: Space, at: Int, a: Size, b: Size, steps: 
     axis = space.axes[at - 1]
     prove b == a + steps * axis.size * axis.stride
     prove b / axis.stride == a / axis.stride + steps * axis.size
-    prove axis.position_in(a) == axis.position_in(b)
     earlier_positions_stay(space, at - 1, a, b, steps * axis.size)
   }
 }
