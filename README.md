@@ -133,7 +133,9 @@ replacement may ask for something that no real part can do, such as raising the 
 `impossible_case` looks for that. It takes every variable but the outputs for an input, and allows
 an answer that makes the assumption fail. So first use `limited_to`, as above, to leave out the
 variables that depend on the part's outputs. With those left in, it may find no case for a part that
-can't be built.
+can't be built. Even after limiting, it accepts an answer that an existing part can't follow, such as
+`drive == 4` where that part promises `level == 2 * drive` and `level` stops at 7. So try it on the
+composed system too, with the outputs of all its parts.
 
 ## Conditions
 From the loosest binding to the tightest:
@@ -170,48 +172,62 @@ Printing also slows down as a variable gets more values. `x == y` takes a second
 each, and eight times as long whenever they double.
 
 ## What's proved
-These hold for contracts from different spaces too, whenever the calls can join them.
-- A call joins its contracts exactly when some space within the limit has all their variables,
-  declared alike. Its result is in the joint space, as that's described above.
-- A contract judges a case exactly when that has all of its variables, declared alike, and only
-  their values count. Composing, merging, replacing and the missing part read each contract that way.
-- Composing gives the same contract in any order, and in any grouping. A group can be too large
-  to join by itself, though, if only a larger part outside it raised the limit.
+These rules are about what contracts say of each case. Getting that from the text of a condition, and
+printing it, are mostly just tested, as the next section says. The rules hold for contracts from
+different spaces too, whenever the calls can join them.
+
+No rule says that a part can be built. A contract that assumes `true` and promises `false` can replace
+any other, and parts that contradict each other can compose to just that.
+
+**Replacing**
+- A replacement is accepted exactly when it assumes no more and promises no less. Swapping it for a
+  part gives a system that can replace the old system.
 - Two contracts in one space are `==` exactly when each can replace the other.
-- A replacement is accepted exactly when it assumes no more and promises no less, in any space that
-  has the variables of both. Swapping it for a part gives a system that can replace the old system.
-- A refusal's case really has the fault that the refusal names, and no earlier case has a fault.
-  Both contracts can judge it.
-- A variable is in a refusal's `left_out` exactly when changing just its value always gives the same
-  fault, and that isn't so of all the variables. Printing the rest is only tested.
+- A refusal's case really has the fault that the refusal names, and both contracts can judge it. It's
+  the first faulty case, counting with the first variable changing fastest.
+- A refusal's `left_out` has just the variables that can each be changed alone, to any value, and
+  still give the same fault. If all of them can, it has none.
+
+**Combining**
+- Composing gives the same contract in any order, and in any grouping. But a group can be refused as
+  too large by itself, if it takes a larger part outside it to raise the limit on cases.
+- A contract can replace a merge exactly when it can replace each viewpoint.
 - The missing part, composed with the existing ones, meets the system's contract. Any other part
   does so exactly when it can replace the missing part.
-- A contract can replace a merge exactly when it can replace each viewpoint.
-- A summary has the remaining variables, in order, and assumes or forbids a case exactly when the
-  original does for all hidden values. A subsystem can replace its summary, and the summary can
-  replace just the contracts over the remaining variables that the subsystem can.
-- Renaming succeeds exactly when the old names are known and distinct, and a space would accept the
-  result. It keeps each variable's place and values, and every verdict. Renaming back gives an equal
-  contract.
-- What `limited_to` returns can replace the original, mentions no other variable, and is the least
-  demanding contract in its space that does both.
-- `impossible_case` finds a case exactly when there is one, and that case is forbidden whatever the
-  outputs are.
-- None of those calls panics.
-- `Space(…)` never hangs or panics, and makes no space with more than `max_cases` cases. It accepts
-  every good declaration within that limit, and `variables()` gives them back.
-- Each combination of a space's values is exactly one case. No two variables have the same name,
-  none lists a value twice, and no word is also a variable's name.
-- `Contract(…)` accepts or refuses any text, without a hang or a panic. That leaves out running out
-  of stack, which the limit on parentheses is only tested to prevent.
-- What's kept of a condition, and worked out in each case, has at most four parts for each byte of
-  its text. The time that reading it takes isn't proved.
-- Once its conditions have been read, a new contract follows them in every case, and their
-  arithmetic is exact and never overflows.
+- Contracts can be used together exactly when their variables, declared alike, fit in one space
+  within the limit on cases. The result is in the joint space.
+- A contract can judge a case exactly when the case has all of its variables, declared alike. Other
+  variables make no difference to it, there or in composing, merging, replacing or the missing part.
 
-The proofs don't cover running out of memory. The laws about several calls are in proved.stet, and
-tests/model.tests also compares the operations with the textbook definitions. tests/wiring.tests
-compares drawn parts with the same conditions written in one space.
+**Working on one contract**
+- `hiding` gives a summary with the remaining variables, in order. It assumes or forbids a case
+  exactly when the original does for all hidden values.
+- A subsystem can replace its summary. A contract over the remaining variables can be replaced by
+  the summary exactly when it can be replaced by the subsystem.
+- `renamed` succeeds exactly when the old names are known and distinct, and `Space` would accept the
+  result. Only the names change, and renaming back gives an equal contract.
+- `limited_to` gives the least demanding contract, in the same space, that can replace the original
+  and depends only on the named variables.
+- `impossible_case` finds a case that's forbidden whatever the outputs are, exactly when there is one.
+
+None of the calls in those three groups panics.
+
+**Making spaces and contracts**
+- `Space(…)` never hangs or panics. It accepts a declaration exactly when the names are allowed, the
+  cases number at most `max_cases`, and the next rule holds. `variables()` gives the declaration back.
+- No two variables have the same name, and no word is also a variable's name. Each variable has a
+  value, and lists none twice.
+- Each combination of a space's values is exactly one case.
+- `Contract(…)` accepts or refuses any text, without a hang or a panic.
+- A new contract applies its assumption and its promise to every case. Their arithmetic is exact, and
+  never overflows. That their comparisons and logic come out rightly is only tested.
+- Once a condition has been read, its size is in proportion to its text. The time that reading it
+  takes isn't proved.
+
+The proofs don't cover running out of memory or stack. That the limit on parentheses protects the
+stack is only tested. The laws about several calls are in proved.stet, and tests/model.tests also
+compares the operations with the textbook definitions. tests/wiring.tests compares drawn parts with
+the same conditions written in one space.
 
 ## What's only tested
 - That a condition is read as the table above says, and that its comparisons and logic are worked
