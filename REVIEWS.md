@@ -57,3 +57,47 @@ Each of these follows the ticket or README.md, so none is counted as a bug. The 
    For 10,000 each, which the default limit allows, it was stopped after 8 minutes. README.md gives
    this growth, starting from one second, and SPEC.md speaks of small sets of values. Do such sizes
    matter?
+
+## 2027-01-09, second review, at 6d10c3d
+**No bug found.** Two more gaps are listed for the owner. The four above weren't tried again.
+
+### What was tried
+This looked where the first review didn't, through callers that aren't committed.
+- Printing, since it isn't proved. All 531,441 contracts of each of two 12-case spaces read back from
+  their printed conditions. So did 1,000 drawn ones of up to 20,000 cases, of which 269 reached the
+  point where a cover's blocks stop overlapping.
+- Printing times. 400 drawn contracts of up to a million cases, many with one wide variable, took 2 s
+  at worst. An 8-bit adder, a 16-bit converter and rules on 24 flags took 5 s or less. At 100 million
+  cases, `x <= y` took 17 s, and two bounds on a single variable took 8 s and 3 GB.
+- Known answers: taking each part out of a chain of three and calculating it again, two parts that
+  assume each other, hiding a wire that's sometimes overdriven, and viewpoints that contradict.
+- Other places to run: a released program, concurrent tasks and a web page. The deepest allowed
+  parentheses worked in the tasks and the page, and so did numbers past 2^53 in the page.
+- Misuse by a caller. Changing a contract's space or a case's number, or calling the unchecked
+  helpers, doesn't compile. Judging a million cases one by one took about a second, with 1,000 words.
+- 27 ways that someone might write a range, a tolerance or a list. See gap 5.
+
+### For the owner to decide
+Both follow README.md and NOTES.md, so neither is counted as a bug. The worse is first.
+
+5. **A range written with a dash is read as a subtraction, and can get a bad part accepted.** Take
+   `supply` 0..15 and `rail` 0..7. The regulator assumes `9 <= supply <= 12` and promises `rail == 5`.
+   - A candidate with the same assumption that promises `rail in [0-3]` can replace it. That means
+     `rail == -3`, so it promises `false`. Written as `0 <= rail <= 3`, it's refused.
+   - If the regulator's assumption is written `supply in [9-12]`, it assumes `false`, and a candidate
+     that promises `rail == 0` can replace it.
+   - `supply >= 9 <= 12` is accepted too, and means just `supply >= 9`. `[9..12]` is refused.
+
+   NOTES.md lets a variable be compared with a number that it can't have, though the same slip with a
+   word is refused. Should a list refuse such a number, or a comparison refuse two plain numbers?
+
+6. **Two ranges of one variable are printed value by value.** No arithmetic is needed for this.
+   - With `volts` 0..300, merge viewpoints that assume `100 <= volts <= 127` and
+     `220 <= volts <= 240`. The printed assumption lists 49 numbers: `volts in [100, 101, 102, …]`.
+   - With `x` 0..65535, `1000 <= x <= 20000 or 30000 <= x <= 50000` prints as 184 KB.
+   - With `khz` 0..999999, `100000 <= khz <= 300000 or 600000 <= khz <= 800000` takes 0.05 s to read.
+     It prints as 3.2 MB, and making the contract again from that took 5 minutes.
+
+   The text is right. README.md warns of long text, but puts it down to arithmetic, and says to keep
+   a contract's own conditions, which a calculated contract doesn't have. Should each run of values
+   be printed as a range?
