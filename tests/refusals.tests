@@ -1,0 +1,38 @@
+// Refusals in which several variables are to blame at once.
+
+import contracts { Contract, Refusal, Space, Variable }
+
+fn flags(names: [Str]) -> Space { Space(names.map(name => Variable.flag(name))) }
+
+fn refusal(candidate: Contract, original: Contract) -> Refusal {
+  candidate.why_not_replace(original) else panic("it was accepted")
+}
+
+test "a refusal names one of two dropped promises" {
+  space = Space([Variable.range("supply", 0, 15), Variable.flag("left"), Variable.flag("right")])
+  original = Contract(space, "9 <= supply <= 12", "left and right")
+  reason = refusal(Contract(space, "9 <= supply <= 12", "true"), original)
+  expect "{reason}" == "it promises less: only the original rules out supply = 9, right = false"
+  expect reason.left_out == ["left"]
+  expect "{reason.case}" == "supply = 9, left = false, right = false"
+}
+
+test "a refusal names one of two failed channels" {
+  space = flags(["main_ok", "backup_ok", "braking", "pedal"])
+  original = Contract(space, "true", "pedal implies braking")
+  candidate = Contract(space, "true", "(pedal and main_ok and backup_ok) implies braking")
+  expect "{refusal(candidate, original)}"
+    == "it promises less: only the original rules out backup_ok = false, braking = false, pedal = true"
+}
+
+test "a refusal names one of two added assumptions" {
+  (ours, theirs, values) = each(
+    ("a and b", "c", "b = false, c = true"),
+    ("a and b", "true", "b = false"),
+    ("false", "true", "a = false, b = false, c = false"),
+  )
+
+  space = flags(["a", "b", "c"])
+  expect "{refusal(Contract(space, ours, "true"), Contract(space, theirs, "true"))}"
+    == "it assumes more: only the original covers {values}"
+}
