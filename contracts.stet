@@ -214,6 +214,22 @@ Refusal is Shown {
   }
 }
 
+// Says whether this contract has this fault in a case, and not the other one.
+pub spec fn Contract.has_fault(
+  self,
+  original: Contract,
+  fault: Fault,
+  space: Space,
+  case: Int,
+) -> Bool {
+  match fault {
+    :assumes_more => original.assumes_in(space, case) and not @assumes_in(space, case)
+    :promises_less => original.forbids_in(space, case)
+      and not @forbids_in(space, case)
+      and @assumes_in(space, case)
+  }
+}
+
 // Says whether this contract has this fault, and not the other one, whatever just the named
 // variable is changed to in a case.
 pub spec fn Contract.fails_whatever(
@@ -266,6 +282,18 @@ pub fn Contract.why_not_replace(self, original: Contract) -> Refusal? fails Diff
     every case in 0..refusal.case.number {
       (if original.assumes_in(space, case) { @assumes_in(space, case) })
         and (if original.forbids_in(space, case) { @forbids_in(space, case) })
+    }
+  }
+
+  // The text is true: every case that has the values that it lists has the fault.
+  claim if succeeds and result is some(refusal) {
+    space = refusal.case.space
+    every case in 0..space.case_count {
+      is_listed = every axis in space.axes {
+        refusal.left_out.has(axis.name) or axis.value_in(case) == axis.value_in(refusal.case.number)
+      }
+
+      if is_listed { @has_fault(original, refusal.fault, space, case) }
     }
   }
 

@@ -23,6 +23,10 @@ fn all_columns() -> List<Column> {
 
 fn space_of(columns: [Column]) -> Space { Space(columns.map(column => column.variable)) }
 
+fn column_for(variable: Variable) -> Column {
+  all_columns().first_where(column => column.variable == variable) else panic("it wasn't drawn")
+}
+
 fn combinations(columns: [Column]) -> List<List<Value>> {
   var rows: List<List<Value>> = [[]]
   for column in columns {
@@ -94,6 +98,28 @@ fn fault_at(candidate: Contract, original: Contract, space: Space, values: [Valu
   (ours, theirs) = (candidate.verdict(case), original.verdict(case))
   if theirs != :not_assumed and ours == :not_assumed { return :assumes_more }
   if theirs == :broken and ours != :broken { :promises_less } else { none }
+}
+
+test "every case with the values in a refusal's text has the fault that it names" (seed: u64) {
+  var rng = random.new(seed)
+  for _ in 0..10 {
+    parts = [draw_part(edit rng), draw_part(edit rng)]
+    (candidate, original) = (parts[0].alone(), parts[1].alone())
+    refusal = candidate.why_not_replace(original) else continue
+    (text, space) = ("{refusal},", joint_space(parts))
+    fault: Fault = if text.starts_with("it assumes more") { :assumes_more } else { :promises_less }
+
+    // A variable that the text doesn't name can have any value.
+    allowed = space.variables().map(variable => {
+      column = column_for(variable)
+      listed = column.values.filter(value => text.contains(" {variable.name} = {value},"))
+      if listed.is_empty() { column } else { Column { variable, values: listed } }
+    })
+
+    for values in combinations(allowed) {
+      expect fault_at(candidate, original, space, values) == fault
+    }
+  }
 }
 
 test "a refusal's text lists the variables that can change its fault, or else all" (seed: u64) {
