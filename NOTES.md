@@ -8,7 +8,8 @@ None.
 2. A replacement is accepted exactly when it assumes no more and promises no less, so swapping it in
    never breaks a system that worked.
 3. A refusal shows a concrete case, and that case really has the fault that it's said to have.
-   Each value in its text is the one that the whole case has.
+   Each value in its text is the one that the whole case has, and every case that has those values
+   has the fault that the text names.
 4. The calculated missing part, composed with the others, meets the system's contract, and it asks
    for no more than that needs.
 5. Merging viewpoints loses no viewpoint's promise, and invents none.
@@ -55,9 +56,8 @@ None.
 - A case is one moment. Contracts say nothing about time or sequences.
 - A refusal shows the first faulty case, counting with the first variable changing fastest. A case
   that has both faults is reported as assuming more.
-- A refusal's text leaves out each variable whose every other value, with the rest of the case
-  unchanged, gives the same fault. The other fault doesn't count as the same. If that would leave
-  out all the variables, it lists them all. A case printed by itself always lists them all.
+- In choosing which variables a refusal's text leaves out, the other fault doesn't count as the same.
+  A case printed by itself always lists them all.
 - Two refusals are equal when they have the same fault and case, and leave out the same variables.
   One that a caller builds from just a fault and a case leaves out none.
 - Names and words are ASCII letters, digits and underscores, don't start with a digit, and aren't

@@ -39,9 +39,10 @@ It prints:
     true
     it assumes more: only the original covers supply = 9
 
-A refusal's text leaves out each variable that makes no difference, meaning that changing just its
-value, to any other, gives the same fault. If none would stay, it lists them all. Changing several at
-once may still end the fault. `refusal.case` is the whole case, which here prints as
+Every case with the values in a refusal's text has the fault that it names. The variables are taken in
+order, and one is left out if the fault stays the same whatever values it and those already left out
+have together. If none would stay, it lists them all. So of two dropped promises, it may name only
+the later. `refusal.case` is the whole case, which here prints as
 `supply = 9, rail = 0, steady = false`.
 
 demo/main.stet is a longer example. `stet build demo/main.stet -o tmp/demo` builds it.
@@ -160,8 +161,8 @@ more than 100 million cases, unless you pass a larger `max_cases`. With a millio
 - Contracts from different spaces take several times as long as those in one, and the time grows with
   the number of variables that each has. Only the result takes a byte for each joint case. At 100
   million, composing seven parts of two variables takes about five seconds, and hiding about two.
-- To shorten a refusal, `why_not_replace` may try every value of each variable. That takes a few
-  tenths of a second if one has 100 million. `can_replace` doesn't do it.
+- To shorten a refusal, `why_not_replace` tries the cases that its text would describe. At 100
+  million, that can take a second or two in one space, and ten across spaces. `can_replace` doesn't.
 - `Contract(…)` works out its conditions in every case, so its time also grows with their length.
   One of 30 KB takes about ten seconds.
 - Putting a contract into words takes up to several seconds. The text has no arithmetic, so it can
@@ -185,8 +186,10 @@ any other, and parts that contradict each other can compose to just that.
 - Two contracts in one space are `==` exactly when each can replace the other.
 - A refusal's case really has the fault that the refusal names, and both contracts can judge it. It's
   the first faulty case, counting with the first variable changing fastest.
-- A refusal's `left_out` has just the variables that can each be changed alone, to any value, and
-  still give the same fault. If all of them can, it has none.
+- Every case that differs from a refusal's only in the variables in `left_out` has the same fault.
+  That the text lists just the others is only tested.
+- A variable is in `left_out` exactly when the fault stays, whatever values it and the earlier ones
+  there have together. If every case has the fault, none is.
 
 **Combining**
 - Composing gives the same contract in any order, and in any grouping. But a group can be refused as
@@ -240,7 +243,7 @@ the same conditions written in one space.
 - All printed text. `assumption()` and `promise()` are read back in drawn spaces of up to 1,500
   cases, and for one contract of ten million. The text of a limited contract is read without the
   other variables. A refusal's text, with its values and their order, is compared for drawn parts
-  with what changing each value by hand gives.
+  with what changing the values by hand gives, and each case that it describes is tried.
 
 Where a call isn't proved free of panics, as in printing, its indexes and arithmetic are checked at
 run time. Printing isn't proved to end.

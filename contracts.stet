@@ -224,36 +224,13 @@ pub spec fn Contract.has_fault(
 ) -> Bool {
   match fault {
     :assumes_more => original.assumes_in(space, case) and not @assumes_in(space, case)
-    :promises_less => original.forbids_in(space, case)
-      and not @forbids_in(space, case)
-      and @assumes_in(space, case)
-  }
-}
-
-// Says whether this contract has this fault, and not the other one, whatever just the named
-// variable is changed to in a case.
-pub spec fn Contract.fails_whatever(
-  self,
-  name: Str,
-  original: Contract,
-  fault: Fault,
-  from: Case,
-) -> Bool {
-  space = from.space
-  every case in 0..space.case_count {
-    if space.differs_only_in([name], case, from.number) {
-      match fault {
-        :assumes_more => original.assumes_in(space, case) and not @assumes_in(space, case)
-        :promises_less => original.forbids_in(space, case)
-          and not @forbids_in(space, case)
-          and @assumes_in(space, case)
-      }
-    }
+    :promises_less =>
+      original.forbids_in(space, case) and not @forbids_in(space, case) and @assumes_in(space, case)
   }
 }
 
 // Returns a case of the joint space that shows why this contract can't replace the original, or
-// none if it can. The refusal's text leaves out the variables that make no difference.
+// none if it can. Every case with the values in the refusal's text has the same fault.
 pub fn Contract.why_not_replace(self, original: Contract) -> Refusal? fails DifferentSpaces {
   claim never panics
   claim succeeds == can_join([@space, original.space])
@@ -266,14 +243,8 @@ pub fn Contract.why_not_replace(self, original: Contract) -> Refusal? fails Diff
   }
 
   claim if succeeds and result is some(refusal) {
-    space = refusal.case.space
-    case = refusal.case.number
-    is_joint(space, [@space, original.space]) and match refusal.fault {
-      :assumes_more => original.assumes_in(space, case) and not @assumes_in(space, case)
-      :promises_less => original.forbids_in(space, case)
-        and not @forbids_in(space, case)
-        and @assumes_in(space, case)
-    }
+    is_joint(refusal.case.space, [@space, original.space])
+      and @has_fault(original, refusal.fault, refusal.case.space, refusal.case.number)
   }
 
   // It's the first faulty case.
@@ -297,16 +268,21 @@ pub fn Contract.why_not_replace(self, original: Contract) -> Refusal? fails Diff
     }
   }
 
-  // A variable is left out exactly when it makes no difference, and another one does.
+  // A variable is left out exactly when the fault stays, whatever it and the earlier ones that are
+  // left out are changed to. But none is if every case has the fault.
   claim if succeeds and result is some(refusal) {
-    axes = refusal.case.space.axes
-    would_one_stay = any axis in axes {
-      not @fails_whatever(axis.name, original, refusal.fault, refusal.case)
+    space = refusal.case.space
+    would_one_stay = any case in 0..space.case_count {
+      not @has_fault(original, refusal.fault, space, case)
     }
 
-    every axis in axes {
+    every at, axis in space.axes {
       refusal.left_out.has(axis.name)
-        == (would_one_stay and @fails_whatever(axis.name, original, refusal.fault, refusal.case))
+        == (would_one_stay and every case in 0..space.case_count {
+          if refusal.case.varies_up_to(at, refusal.left_out, case) {
+            @has_fault(original, refusal.fault, space, case)
+          }
+        })
     }
   }
 
@@ -348,62 +324,92 @@ fn first_refusal<T: Table>(space: Space, candidate: T, original: T) -> Refusal? 
   none
 }
 
-// Leaves out each variable that gives the same fault at all its values, unless they all do.
-fn shortened<T: Table>(take refusal: Refusal, candidate: T, original: T) -> Refusal {
-  proved require fills(candidate, refusal.case.space), fills(original, refusal.case.space)
+// Leaves out each variable in turn that can vary together with those before it that were left out,
+// and still give the same fault. If that's all of them, it leaves out none.
+fn shortened<T: Table>(refusal: Refusal, candidate: T, original: T) -> Refusal {
+  spec space = refusal.case.space
+
+  proved require fills(candidate, space), fills(original, space)
+  proved require is_faulty(refusal, refusal.case.number, candidate, original)
   claim never panics
   claim result.fault == refusal.fault and result.case == refusal.case
-  claim every axis in refusal.case.space.axes {
+  claim is_always_faulty(refusal, result.left_out, candidate, original)
+  claim every at, axis in space.axes {
     result.left_out.has(axis.name)
-      == (is_always_faulty(refusal, axis.name, candidate, original)
-        and any other in refusal.case.space.axes {
-          not is_always_faulty(refusal, other.name, candidate, original)
-        })
+      == (can_leave_out(refusal, at, result.left_out, candidate, original)
+        and any case in 0..space.case_count { not is_faulty(refusal, case, candidate, original) })
   }
 
   axes = refusal.case.space.axes
   var left_out = List<Text>()
+  proof spaces.varying_nothing_keeps_the_case(refusal.case)
   for at, axis in axes {
-    invariant (left_out.size == at) == every done in 0..at {
-      is_always_faulty(refusal, axes[done].name, candidate, original)
+    invariant is_always_faulty(refusal, left_out, candidate, original)
+    invariant every later in at..axes.size { not left_out.has(axes[later].name) }
+    invariant left_out.size <= at
+      and (left_out.size == at) == every done in 0..at { left_out.has(axes[done].name) }
+    invariant every done in 0..at {
+      left_out.has(axes[done].name) == can_leave_out(refusal, done, left_out, candidate, original)
     }
 
-    invariant every index, each in axes {
-      left_out.has(each.name)
-        == (index < at and is_always_faulty(refusal, each.name, candidate, original))
-    }
-
-    if keeps_fault(refusal, axis, candidate, original) { left_out.push(axis.name) }
+    names = left_out + [copy axis.name]
+    proof spaces.varying_the_next(refusal.case, at, left_out, names)
+    if axis.size == 1 or keeps_fault(refusal, names, candidate, original) { left_out = names }
   }
 
   if left_out.size == axes.size { left_out.clear() }
   Refusal { ..refusal, left_out }
 }
 
-spec fn is_always_faulty<T: Table>(refusal: Refusal, name: Str, candidate: T, original: T) -> Bool {
+spec fn is_faulty<T: Table>(refusal: Refusal, case: Int, candidate: T, original: T) -> Bool {
+  fault_of(candidate.exact(case), original.exact(case)) == refusal.fault
+}
+
+spec fn is_always_faulty<T: Table>(
+  refusal: Refusal,
+  names: [Text],
+  candidate: T,
+  original: T,
+) -> Bool {
   every case in 0..refusal.case.space.case_count {
-    if refusal.case.space.differs_only_in([name], case, refusal.case.number) {
-      fault_of(candidate.exact(case), original.exact(case)) == refusal.fault
-    }
+    if refusal.case.varies_only(names, case) { is_faulty(refusal, case, candidate, original) }
   }
 }
 
-fn keeps_fault<T: Table>(refusal: Refusal, axis: Axis, candidate: T, original: T) -> Bool {
-  proved require fills(candidate, refusal.case.space), fills(original, refusal.case.space)
-  proved require refusal.case.space.axes.has(axis)
-  claim never panics
-  claim result == is_always_faulty(refusal, axis.name, candidate, original)
+spec fn can_leave_out<T: Table>(
+  refusal: Refusal,
+  at: Int,
+  names: [Text],
+  candidate: T,
+  original: T,
+) -> Bool {
+  every case in 0..refusal.case.space.case_count {
+    if refusal.case.varies_up_to(at, names, case) { is_faulty(refusal, case, candidate, original) }
+  }
+}
 
-  for position in 0..axis.size {
-    invariant every case in 0..refusal.case.space.case_count {
-      if refusal.case.space.differs_only_in([axis.name], case, refusal.case.number)
-          and axis.position_in(case) < position {
-        fault_of(candidate.exact(case), original.exact(case)) == refusal.fault
-      }
+// Says whether the fault stays the same, whatever values the named variables have together.
+fn keeps_fault<T: Table>(refusal: Refusal, names: [Text], candidate: T, original: T) -> Bool {
+  proved require fills(candidate, refusal.case.space), fills(original, refusal.case.space)
+  claim never panics
+  claim result == is_always_faulty(refusal, names, candidate, original)
+
+  from = refusal.case
+  fixed = from.space.axes.filter(axis => not names.has(axis.name))
+  proof spaces.varying_keeps_the_other_positions(from, names)
+  var case = 0
+  while case < from.space.case_count {
+    invariant case >= 0 and every done in 0..min(case, from.space.case_count) {
+      if from.varies_only(names, done) { is_faulty(refusal, done, candidate, original) }
     }
 
-    case = refusal.case.number_with(axis, position)
-    if fault_of(candidate.at(case), original.at(case)) != refusal.fault { return false }
+    if fixed.last_where(axis => axis.position_in(case) != axis.position_in(from.number))
+        is some(axis) {
+      case = axis.next_case_with(axis.position_in(from.number), after: case)
+    } else {
+      if fault_of(candidate.at(case), original.at(case)) != refusal.fault { return false }
+      case += 1
+    }
   }
 
   true
@@ -428,7 +434,7 @@ pub fn Contract.can_replace(self, original: Contract) -> Bool fails DifferentSpa
     }
   }
 
-  // Calling `why_not_replace` would be slower, since it may go on to try every value of a variable.
+  // Calling `why_not_replace` would be slower, since it may go on to try every case again.
   proof joining.projecting_to_itself_changes_nothing(@space)
   if @space == original.space {
     proof refining_is_the_same_in_any_space(self, original, @space)

@@ -117,6 +117,18 @@ internal data Axis { name: Text, domain: Domain, size: Size, stride: Size }
 // Returns which of its values this variable has in a case.
 internal fn Axis.position_in(self, case: Size) -> Size { case / @stride % @size }
 
+// Returns the next case in which this variable moves to a position. It may be beyond the last case.
+internal fn Axis.next_case_with(self, position: Size, after: Size) -> Int {
+  proved require position < @size, position != @position_in(after)
+  proved require @stride * @size <= Size.largest()
+  claim never panics
+  claim result > after and every case in after..result { case / @stride % @size != position }
+
+  here = @position_in(after)
+  steps = if here < position { position - here } else { position + @size - here }
+  (after / @stride + steps) * @stride
+}
+
 fn Axis.position_of(self, value: Value) -> Size? {
   claim (result is not none) == @domain.has(value)
   claim if result is some(position) { position < @size and @domain.value_at(position) == value }
@@ -297,21 +309,20 @@ internal fn Case.text_without(self, names: [Text]) -> Text {
 
 internal fn Axis.value_in(self, case: Size) -> Value { @domain.value_at(@position_in(case)) }
 
-// Returns the number of the case that's like this one, but has a variable at this position.
-internal fn Case.number_with(self, axis: Axis, position: Size) -> Size {
-  proved require @space.axes.has(axis), position < axis.size
-  claim never panics
-  claim result < @space.case_count
-    and @space.differs_only_in([axis.name], result, @number)
-    and axis.position_in(result) == position
-  claim every case in 0..@space.case_count {
-    if @space.differs_only_in([axis.name], case, @number) and axis.position_in(case) == position {
-      case == result
-    }
+// Says whether the case with this number differs from this one only in the named variables.
+pub spec fn Case.varies_only(self, names: [Text], case: Size) -> Bool {
+  every axis in @space.axes {
+    names.has(axis.name) or axis.value_in(case) == axis.value_in(@number)
   }
+}
 
-  proof moving_changes_one_variable(self, axis, position)
-  @number + (position - axis.position_in(@number)) * axis.stride
+// The same, for the variable at `last` and for the named ones that come before it.
+pub spec fn Case.varies_up_to(self, last: Int, names: [Text], case: Size) -> Bool {
+  every at, axis in @space.axes {
+    at == last
+      or (at < last and names.has(axis.name))
+      or axis.value_in(case) == axis.value_in(@number)
+  }
 }
 
 internal fn Space.case_at(self, number: Size) -> Case {

@@ -28,7 +28,7 @@ proof fn refining_is_the_same_in_any_space(a: Contract, b: Contract, joint: Spac
   }
 }
 
-// A variable makes a difference in two tables exactly when it does in the contracts that they show.
+// Two tables have a fault in a case exactly when the contracts that they show do.
 proof fn tables_show_the_same_faults<T: Table>(
   refusal: Refusal,
   candidate: Contract,
@@ -37,8 +37,8 @@ proof fn tables_show_the_same_faults<T: Table>(
   theirs: T,
 ) {
   require shows(ours, candidate, refusal.case.space), shows(theirs, original, refusal.case.space)
-  claim every axis in refusal.case.space.axes {
-    is_always_faulty(refusal, axis.name, ours, theirs)
-      == candidate.fails_whatever(axis.name, original, refusal.fault, refusal.case)
+  claim every case in 0..refusal.case.space.case_count {
+    is_faulty(refusal, case, ours, theirs)
+      == candidate.has_fault(original, refusal.fault, refusal.case.space, case)
   }
 }

@@ -250,75 +250,47 @@ internal proof fn renaming_back_restores_the_variables(
   prove renamed.declared_after(back) == space.declared()
 }
 
-// Adding a multiple of one variable's stride leaves the variables before it alone.
-proof fn earlier_positions_stay(space: Space, at: Int, a: Size, b: Size, steps: Int) {
-  require 0 <= at < space.axes.size, b == a + steps * space.axes[at].stride
-  claim every earlier in 0..at {
-    space.axes[earlier].position_in(a) == space.axes[earlier].position_in(b)
-  }
-
-  if at > 0 {
-    axis = space.axes[at - 1]
-    prove b == a + steps * axis.size * axis.stride
-    prove b / axis.stride == a / axis.stride + steps * axis.size
-    earlier_positions_stay(space, at - 1, a, b, steps * axis.size)
-  }
-}
-
-// Numbers that only differ below one variable's stride agree on it, and on those after it.
-proof fn later_positions_stay(space: Space, at: Int, a: Int, b: Int) {
-  spec stride = stride_at(space.axes, space.case_count, at)
-
-  require 0 <= at <= space.axes.size, 0 <= a < space.case_count, b >= 0
-  require stride >= 1, a / stride == b / stride
-  decreases space.axes.size - at
-
-  claim b < space.case_count
-  claim every later in at..space.axes.size {
-    axis = space.axes[later]
-    a / axis.stride % axis.size == b / axis.stride % axis.size
-  }
-
-  if at < space.axes.size {
-    axis = space.axes[at]
-    dividing_twice(a, axis.stride, axis.size)
-    dividing_twice(b, axis.stride, axis.size)
-    later_positions_stay(space, at + 1, a, b)
-  }
-}
-
-proof fn moving_changes_one_variable(from: Case, axis: Axis, position: Size) {
+internal proof fn varying_keeps_the_other_positions(from: Case, names: [Text]) {
   spec space = from.space
-  spec moved = from.number + (position - axis.position_in(from.number)) * axis.stride
 
-  require space.axes.has(axis), position < axis.size
-
-  claim 0 <= moved < space.case_count
-  claim space.differs_only_in([axis.name], moved, from.number)
-    and axis.position_in(moved) == position
   claim every case in 0..space.case_count {
-    if space.differs_only_in([axis.name], case, from.number)
-        and axis.position_in(case) == position {
-      case == moved
+    from.varies_only(names, case) == every axis in space.axes {
+      names.has(axis.name) or axis.position_in(case) == axis.position_in(from.number)
     }
   } by {
     values_match_positions(space, case, from.number)
-    if space.differs_only_in([axis.name], case, from.number)
-        and axis.position_in(case) == position {
-      all_positions_identify_a_case(space, case, moved)
+  }
+}
+
+internal proof fn varying_nothing_keeps_the_case(from: Case) {
+  claim every case in 0..from.space.case_count {
+    if from.varies_only([], case) { case == from.number }
+  } by {
+    values_match_positions(from.space, case, from.number)
+    if from.varies_only([], case) { all_positions_identify_a_case(from.space, case, from.number) }
+  }
+}
+
+// Adding the next variable to some earlier ones changes nothing that was said about those.
+internal proof fn varying_the_next(from: Case, at: Int, earlier: [Text], names: [Text]) {
+  spec space = from.space
+
+  require 0 <= at < space.axes.size, names == earlier + [space.axes[at].name]
+  require every later in at..space.axes.size { not earlier.has(space.axes[later].name) }
+
+  claim every case in 0..space.case_count {
+    from.varies_up_to(at, earlier, case) == from.varies_only(names, case)
+  }
+
+  claim every done in 0..=at {
+    every case in 0..space.case_count {
+      from.varies_up_to(done, names, case) == from.varies_up_to(done, earlier, case)
     }
   }
 
-  if space.axes.find(axis) is some(at) {
-    above = from.number / axis.stride / axis.size
-    below = from.number % axis.stride
-    prove moved == (above * axis.size + position) * axis.stride + below
-    index_splits(above, position, axis.size)
-    index_splits(above * axis.size + position, below, axis.stride)
-    dividing_twice(from.number, axis.stride, axis.size)
-    dividing_twice(moved, axis.stride, axis.size)
-    later_positions_stay(space, at + 1, from.number, moved)
-    earlier_positions_stay(space, at, from.number, moved, position - axis.position_in(from.number))
-    values_match_positions(space, moved, from.number)
+  claim every case in 0..space.case_count {
+    if space.axes[at].size == 1 {
+      from.varies_only(names, case) == from.varies_only(earlier, case)
+    }
   }
 }

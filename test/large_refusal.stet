@@ -1,5 +1,5 @@
-// Shortens refusals at the limit on cases. Nearly all of those come from one variable, since a
-// variable is only left out once each of its values has been tried.
+// Shortens refusals at the limit on cases. Variables are only left out once each combination of
+// their values has been tried, so these have one wide variable, or many narrow ones.
 
 import contracts { Contract, Space, Variable }
 
@@ -19,4 +19,13 @@ fn main() {
   switch = Contract(Space([on]), "on", "true")
   check(switch, Contract(Space([x]), "true", "true"), "on = false")
   check(switch, Contract(Space([x]), "x < 50000000", "true"), "on = false, x = 1")
+
+  // Of 26 flags, three are newly assumed, and only the last of those is listed.
+  flags = List.filled_by(26, at => Variable.flag("f{at.zero_pad(2)}"))
+  early = Contract(Space(flags[..13]), "f00 and f01 and f12", "true")
+  check(
+    early,
+    Contract(Space(flags[13..]), "f13 and f20 and f25", "true"),
+    "f12 = false, f13 = true, f20 = true, f25 = true",
+  )
 }

@@ -80,12 +80,13 @@ test "a refusal shows words, and leaves out a variable with a single value" {
     == "it assumes more: only the original covers mode = boost"
 }
 
+test "a refusal keeps the later of two variables that only end its fault together" {
+  expect refusal(Contract(pump().space, "on and flow", "flow"), pump())
+    == "it assumes more: only the original covers flow = false"
+}
+
 test "a refusal lists every variable if none would stay" {
   expect refusal(Contract(pump().space, "false", "true"), pump())
-    == "it assumes more: only the original covers on = false, flow = false"
-
-  // Only changing both at once would end this fault.
-  expect refusal(Contract(pump().space, "on and flow", "flow"), pump())
     == "it assumes more: only the original covers on = false, flow = false"
 
   fixed = Space([Variable.range("version", 1, 1)])

@@ -122,7 +122,7 @@ test "every case with the values in a refusal's text has the fault that it names
   }
 }
 
-test "a refusal's text lists the variables that can change its fault, or else all" (seed: u64) {
+test "a refusal's text leaves out each variable in turn that it can, or else none" (seed: u64) {
   var rng = random.new(seed)
   parts = [draw_part(edit rng), draw_part(edit rng)]
   var columns = all_columns()
@@ -135,17 +135,22 @@ test "a refusal's text lists the variables that can change its fault, or else al
   ] {
     refusal = contracts[0].why_not_replace(contracts[1]) else continue
     values = refusal.case.values()
-    var all = List<Text>(), staying = List<Text>()
+    var all = List<Text>(), staying = List<Text>(), left_out = List<Text>()
+    var cases: List<List<Value>> = [values]
     for at, variable in space.variables() {
-      column = columns.first_where(each => each.variable == variable) else panic("it was drawn")
-      makes_a_difference = column.values.any(value => {
-        var changed = copy values
+      more = cases.flat_map(case => column_for(variable).values.map(value => {
+        var changed = copy case
         changed[at] = value
-        fault_at(contracts[0], contracts[1], space, changed) != refusal.fault
-      })
+        changed
+      }))
 
       all.push("{variable.name} = {values[at]}")
-      if makes_a_difference { staying.push(all[at]) }
+      if more.all(case => fault_at(contracts[0], contracts[1], space, case) == refusal.fault) {
+        cases = more
+        left_out.push(variable.name)
+      } else {
+        staying.push(all[at])
+      }
     }
 
     opening = match refusal.fault {
@@ -155,6 +160,7 @@ test "a refusal's text lists the variables that can change its fault, or else al
 
     listed = if staying.is_empty() { all } else { staying }
     expect "{refusal}" == "{opening} {listed.join(", ")}"
+    expect refusal.left_out == if staying.is_empty() { [] } else { left_out }
     expect "{refusal.case}" == all.join(", ")
   }
 }
