@@ -2,7 +2,7 @@
 // both spelled out for the package to read and worked out here on plain values. This follows
 // README.md's table of operators, and must share no code with the package.
 
-import contracts { Case, Contract, Space, Variable, Verdict }
+import contracts { Case, Contract, InvalidCondition, Space, Variable, Verdict }
 import random { Rng }
 
 // The two variables share four words, each at a different place in the two lists.
@@ -193,6 +193,38 @@ fn Formula.spelled(self, place: Level = :implication) -> Text {
   within_level(place, level, text)
 }
 
+// Returns the column at which a comparison has to be refused as a badly written range, if it does.
+// This goes by how each number is spelled, since only x and y are letters there.
+fn Formula.bad_range_column(self) -> Int? {
+  match self {
+    :amount_in(subject, members) => {
+      var before = "{subject.spelled(:sum)} in ["
+      for member in members {
+        text = member.spelled(:sum)
+        if is_plain(text) and [" + ", " - ", " * "].any(operator => text.contains(operator)) {
+          return before.size + 1
+        }
+
+        before.add("{text}, ")
+      }
+    }
+    :amount_chain(first, links) if links.size >= 2 => {
+      var before = "", left = first.spelled(:sum)
+      for (operator, amount) in links {
+        right = amount.spelled(:sum)
+        if is_plain(left) and is_plain(right) { return before.size + 1 }
+        before.add("{left} {operator} ")
+        left = right
+      }
+    }
+    else => {}
+  }
+
+  none
+}
+
+fn is_plain(amount: Str) -> Bool { not amount.has('x') and not amount.has('y') }
+
 fn one_of(edit rng: Rng, choices: [Str]) -> Text { choices[rng.below(choices.size)] }
 
 // An operator is drawn as a run of up to five operands, since those would seldom come by chance.
@@ -250,12 +282,19 @@ fn draw_comparison(edit rng: Rng) -> Formula {
   }
 }
 
+fn draw_valid_comparison(edit rng: Rng) -> Formula {
+  loop {
+    comparison = draw_comparison(edit rng)
+    if comparison.bad_range_column() is none { return comparison }
+  }
+}
+
 fn draw_formula(edit rng: Rng, depth: Int) -> Formula {
   match rng.below(if depth == 0 { 10 } else { 30 }) {
     0 => :literal(rng.chance(0.5))
     1 => :note
     2 => :is_on
-    3..=9 => draw_comparison(edit rng)
+    3..=9 => draw_valid_comparison(edit rng)
     10..=13 => :negated(draw_formula(edit rng, depth - 1))
     else => {
       operator = one_of(edit rng, ["implies", "implies", "or", "or", "and", "and", "==", "!="])
@@ -292,7 +331,21 @@ fn disagreement(assume: Formula, promise: Formula) -> Text? {
 
 test "a drawn comparison means what it says" (seed: u64) {
   var rng = random.new(seed)
-  expect disagreement(:literal(true), draw_comparison(edit rng)) == none
+  expect disagreement(:literal(true), draw_valid_comparison(edit rng)) == none
+}
+
+test "a drawn comparison is refused exactly when it's a badly written range" (seed: u64) {
+  var rng = random.new(seed)
+  comparison = draw_comparison(edit rng)
+  (before, after) =
+    [("", ""), ("note and\n", ""), ("true or\n", " or note"), ("not (\n", ")")][rng.below(4)]
+  text = "{before}{comparison.spelled()}{after}"
+  if comparison.bad_range_column() is some(column) {
+    line = before.count("\n") + 1
+    expect Contract(plant(), text, "true") fails InvalidCondition { line, column, .. }
+  } else {
+    expect Contract(plant(), text, "true") succeeds
+  }
 }
 
 test "a contract of drawn conditions means what they say" (seed: u64) {
