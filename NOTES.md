@@ -64,6 +64,8 @@ None.
   keywords. A word can't also be a variable's name. A variable needs a value, and lists none twice.
 - A variable may be compared with a number that it can't have. Comparing two sides that have no word
   in common is refused, as a likely slip. `x in []` is false.
+- A chain is checked for two neighboring plain numbers once it has been read, so any other mistake in
+  it is reported first.
 - Comparisons of flags or other conditions don't chain, and they can't come before `in`.
 - A condition is refused if its parentheses nest 200 deep, if a number in it needs more than 64 bits,
   or if its arithmetic could overflow 128 bits, going by each variable's largest magnitude.

@@ -154,6 +154,14 @@ From the loosest binding to the tightest:
 
 A mistake, such as a misspelled name, fails with an `InvalidCondition` that gives its line and column.
 
+Write a range as `9 <= supply <= 12`. Two slips that look like one are refused:
+- A list's member that adds, subtracts or multiplies, and names no variable, as in `supply in [9-12]`.
+  A negative number is fine.
+- A chain of two or more comparisons in which two neighboring sides are numbers that name no variable,
+  as in `supply >= 9 <= 12`.
+
+A dash is otherwise always a minus, so `supply == 9-12` means `supply == -3`.
+
 ## Size
 A case is one value for each variable, and a contract takes a byte for each case. `Space` refuses
 more than 100 million cases, unless you pass a larger `max_cases`. With a million:

@@ -218,6 +218,24 @@ fn Quantity.value(self, axes: [Axis], case: Size) -> i128 {
   }
 }
 
+internal fn Quantity.has_variable(self) -> Bool {
+  match self {
+    :constant(_) => false
+    :variable(_) => true
+    :negative(inner) => inner.has_variable()
+    :sum(parts) | :product(parts) => parts.any(part => part.has_variable())
+  }
+}
+
+// Says whether the quantity adds, subtracts or multiplies. A minus sign alone doesn't count.
+internal fn Quantity.has_arithmetic(self) -> Bool {
+  match self {
+    :constant(_) | :variable(_) => false
+    :negative(inner) => inner.has_arithmetic()
+    :sum(_) | :product(_) => true
+  }
+}
+
 internal spec fn Quantity.has_only_numbers(self, axes: [Axis]) -> Bool {
   match self {
     :constant(_) => true

@@ -17,9 +17,15 @@ InvalidCondition is Shown {
 // However a condition is written, and whatever its variables are, it's in proportion to its text.
 const max_parts_per_byte = 4
 
+const range_hint = "write a range like '1 <= x <= 5'"
+
 // A piece of the text, with the offset where it starts.
 data Operand { start: Size, meaning: Meaning }
 type Meaning = truth(Condition) | number(Quantity) | word(Word)
+
+fn Operand.is_plain_number(self) -> Bool {
+  @meaning is :number(quantity) and not quantity.has_variable()
+}
 
 // A quantity isn't checked for overflow until it's compared.
 spec fn Meaning.is_safe(self, axes: [Axis]) -> Bool {
@@ -143,6 +149,7 @@ fn Parser.comparison(edit self) -> Operand {
   claim @input.remaining() <= old @input.remaining()
 
   var left = @sum(), links = List<Condition>()
+  var plain_link_start: Size? = none
   start = left.start
   if @eat_keyword("in") { return Operand { start, meaning: :truth(@membership(left)) } }
   while @eat_relation() is some(relation) {
@@ -161,7 +168,16 @@ fn Parser.comparison(edit self) -> Operand {
 
     right = @sum()
     links.push(@relate(left, relation, right))
+    if plain_link_start is none and left.is_plain_number() and right.is_plain_number() {
+      plain_link_start = left.start
+    }
+
     left = right
+  }
+
+  // `x >= 9 <= 12` looks like a range, but would put no upper bound on x.
+  if links.size >= 2 and plain_link_start is some(offset) {
+    fail @error(offset, "a chain can't compare two plain numbers; {range_hint}")
   }
 
   if links.is_empty() { left } else { Operand { start, meaning: :truth(:all_of(links)) } }
@@ -211,7 +227,15 @@ fn Parser.next_member(edit self, is_first: Bool) -> Operand? {
     fail @error(@token_start(), "expected ',' or ']'")
   }
 
-  @sum()
+  // `[0-3]` looks like a range, but would list only -3.
+  member = @sum()
+  if member.is_plain_number()
+      and member.meaning is :number(quantity)
+      and quantity.has_arithmetic() {
+    fail @error(member.start, "a list can't have arithmetic on plain numbers; {range_hint}")
+  }
+
+  member
 }
 
 fn Parser.relate(self, left: Operand, relation: Relation, right: Operand) -> Condition {

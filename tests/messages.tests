@@ -38,6 +38,13 @@ test "a bad condition is quoted, with the line and the column of its mistake" {
   expect condition_message("false", "glow") == "expected a condition, at line 1, column 1 of 'glow'"
 }
 
+test "a badly written range is told how to write one" {
+  expect condition_message("glow in [1-2]", "on")
+    == "a list can't have arithmetic on plain numbers; write a range like '1 <= x <= 5', at line 1, column 10 of 'glow in [1-2]'"
+  expect condition_message("glow >= 1 <= 2", "on")
+    == "a chain can't compare two plain numbers; write a range like '1 <= x <= 5', at line 1, column 9 of 'glow >= 1 <= 2'"
+}
+
 test "the other failures say what's wrong" {
   expect "{UnknownVariable { name: "glwo" }}" == "there's no variable named 'glwo'"
   expect "{RenamedTwice { name: "glow" }}" == "'glow' is renamed twice"
