@@ -1,4 +1,4 @@
-import contracts { Contract, Space, Variable, Verdict }
+import contracts { Contract, Space, Variable, Verdict, merge }
 
 fn plant() -> Space {
   Space([
@@ -83,4 +83,35 @@ test "a wording whose blocks have stopped overlapping leaves out what doesn't ma
   variables.insert(each(0..=2), Variable.flag("spare"))
   contract = Contract(Space(variables), "x <= y", "x + y <= 60")
   expect reads_back(contract) and not "{contract}".contains("spare")
+}
+
+test "two ranges print as two ranges" {
+  space = Space([Variable.range("volts", 0, 300)])
+  mains = merge(
+    ["100 <= volts <= 127", "220 <= volts <= 240"].map(range => Contract(space, range, "true"))
+  )
+  expect mains.assumption() == "(100 <= volts <= 127 or 220 <= volts <= 240)"
+  expect reads_back(mains)
+}
+
+test "ranges of a variable with a million values print briefly" {
+  condition = each(
+    "100000 <= khz <= 300000 or 600000 <= khz <= 800000",
+    "khz != 7 and (khz < 100000 or khz > 300000)",
+  )
+
+  contract = Contract(Space([Variable.range("khz", 0, 999_999)]), condition, "true")
+  expect "{contract}".size < 100
+  expect reads_back(contract)
+}
+
+test "ranges and a single value print briefly beside another variable" {
+  space = Space([Variable.range("volts", 0, 300), Variable.flag("ok")])
+  contract = Contract(
+    space,
+    "true",
+    "ok implies (100 <= volts <= 127 or volts == 200 or 220 <= volts <= 240)",
+  )
+  expect "{contract}".size < 150
+  expect reads_back(contract)
 }
