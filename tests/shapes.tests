@@ -136,3 +136,53 @@ test "a limited contract's wording can be read without the other variables" (see
 
   expect Contract(Space(kept), limited.assumption(), limited.promise()) succeeds
 }
+
+// Returns a list in the text that holds five neighboring values of a number variable, if any does.
+fn list_with_a_long_run(text: Str, columns: [Column]) -> Text? {
+  for column in columns {
+    ascending =
+      column.values.filter_map(value => if value is :number(n) { n } else { none }).sorted()
+    for at, piece in text.split_text("{column.variable.name} in [").list() {
+      if at == 0 { continue }
+      members = piece.cut(']').0.split(',').map(member => member.trim().to_int())
+      var run = 0
+      for number in ascending {
+        run = if members.has(number) { run + 1 } else { 0 }
+        if run == 5 { return "{column.variable.name} in [{piece.cut(']').0}]" }
+      }
+    }
+  }
+
+  none
+}
+
+test "no printed list holds five neighbors, in a drawn space" (seed: u64) {
+  var rng = random.new(seed)
+  columns = draw_columns(edit rng)
+  space = Space(columns.map(column => column.variable))
+  contract =
+    Contract(space, draw_rows(edit rng, columns).spelled(), draw_rows(edit rng, columns).spelled())
+  expect list_with_a_long_run("{contract}", columns) == none
+}
+
+test "no printed list holds five neighbors, for any set of twelve numbers" {
+  unsorted = [30, Int.min_value(), 7, 100, -4, 8, Int.max_value(), 0, 55, 9, -20, 12]
+  (variable, numbers) = each(
+    (Variable.numbers("n", unsorted), copy unsorted[..]),
+    (Variable.range("n", -5, 6), List<Int>.filled_by(12, at => at - 5)),
+  )
+
+  column = Column { variable, values: numbers.map(number => Value.number(number)) }
+  space = Space([variable])
+  for bits in 0..(1 << 12) {
+    var condition = "false"
+    for at, number in numbers {
+      if ((bits >> at) & 1) == 1 { condition.add(" or n == {number}") }
+    }
+
+    contract = Contract(space, condition, "true")
+    text = contract.assumption()
+    expect list_with_a_long_run(text, [column]) == none
+    expect Contract(space, text, "true") == contract
+  }
+}
