@@ -71,3 +71,6 @@ None.
   or if its arithmetic could overflow 128 bits, going by each variable's largest magnitude.
 - A printed condition lists values and ranges, and never arithmetic, so `x == y` comes back as one
   alternative for each value. It's usually short, but not always the shortest.
+- No printed list holds five or more neighboring values of a number variable, whether it allows them
+  or rules them out. Such a run is a range. Values are neighbors if the variable has none between them
+  in size, whatever their declared order.

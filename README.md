@@ -250,7 +250,8 @@ the same conditions written in one space.
 - Which failure, and which name, is given when a join, a verdict or a renaming is refused.
 - All printed text. `assumption()` and `promise()` are read back in drawn spaces of up to 1,500
   cases, and for one contract of ten million. The text of a limited contract is read without the
-  other variables. A refusal's text, with its values and their order, is compared for drawn parts
+  other variables. Drawn contracts' lists are searched for five neighboring numbers, which should be a
+  range. A refusal's text, with its values and their order, is compared for drawn parts
   with what changing the values by hand gives, and each case that it describes is tried.
 
 Where a call isn't proved free of panics, as in printing, its indexes and arithmetic are checked at

@@ -3,6 +3,9 @@
 import ./covers { Block, Cover, Role }
 import ./spaces { Axis, Space }
 
+// A run of this many neighboring numbers is written as a range, and never listed.
+const long_run = 5
+
 // Returns a condition that holds in each case that's inside, and in none that's outside.
 internal fn condition_for(space: Space, roles: [Role]) -> Text {
   // A set that takes few blocks can have a complement that takes very many, or the reverse. So both
@@ -64,9 +67,16 @@ fn limited_variables(axes: [Axis], block: Block) -> List<Size> {
   variables
 }
 
-fn other_positions(axis: Axis, positions: [Size]) -> List<Size> {
-  var is_listed = List.filled(axis.size, false), others = List<Size>()
+// Says of each of a variable's positions whether it's one of these.
+fn marked(axis: Axis, positions: [Size]) -> List<Bool> {
+  var is_listed = List.filled(axis.size, false)
   for position in positions { is_listed[position] = true }
+  is_listed
+}
+
+fn other_positions(axis: Axis, positions: [Size]) -> List<Size> {
+  is_listed = marked(axis, positions)
+  var others = List<Size>()
   for position in 0..axis.size {
     if not is_listed[position] { others.push(position) }
   }
@@ -81,21 +91,82 @@ fn value_test(axis: Axis, positions: [Size]) -> Text {
     return if positions[0] == 1 { name } else { "not {name}" }
   }
 
+  if positions.size == 1 { return list_test(axis, positions) }
   others = other_positions(axis, positions)
-  if positions is [only] { return "{name} == {axis.domain.value_at(only)}" }
   if interval_test(name, numbers_at(axis, positions), numbers_at(axis, others)) is some(text) {
     return text
   }
 
   if others is [only] { return "{name} != {axis.domain.value_at(only)}" }
-  if positions.size <= others.size {
-    list_test(axis, positions)
-  } else {
-    "not {list_test(axis, others)}"
+  is_negated = positions.size > others.size
+  listed = if is_negated { others } else { positions }
+  if not has_long_run(axis, listed) {
+    return if is_negated { "not {list_test(axis, listed)}" } else { list_test(axis, listed) }
   }
+
+  // With ranges, the side that has fewer values needn't have the shorter text.
+  allowed = runs_test(axis, positions)
+  ruled_out = "not {runs_test(axis, others)}"
+  if ruled_out.size < allowed.size { ruled_out } else { allowed }
+}
+
+fn has_long_run(axis: Axis, positions: [Size]) -> Bool {
+  axis.domain is :range(_, _) | :numbers(_)
+    and positions.size >= long_run
+    and runs_of(axis, positions).any(run => run.positions.size >= long_run)
+}
+
+// Neighboring values of a number variable, in ascending order.
+data Run { positions: List<Size>, is_lowest: Bool, is_highest: Bool }
+
+// Groups some of a number variable's values, going by their size and not their declared order.
+fn runs_of(axis: Axis, positions: [Size]) -> List<Run> {
+  is_chosen = marked(axis, positions)
+  var ascending = covers.all_positions(axis)
+  if axis.domain is :numbers(numbers) { ascending.sort_by_int(position => numbers[position]) }
+
+  chunks = ascending.chunks_by(position => is_chosen[position])
+  var runs = List<Run>()
+  for at, chunk in chunks {
+    if is_chosen[chunk[0]] {
+      runs.push(Run {
+        positions: copy chunk,
+        is_lowest: at == 0,
+        is_highest: at == chunks.size - 1,
+      })
+    }
+  }
+
+  runs
+}
+
+// Writes each long run as a range, and lists the rest, as in `(1 <= x <= 9 or x in [12, 15])`.
+fn runs_test(axis: Axis, positions: [Size]) -> Text {
+  var tests = List<Text>(), rest = List<Size>()
+  for run in runs_of(axis, positions) {
+    if run.positions.size < long_run {
+      rest.extend(run.positions)
+    } else {
+      numbers = numbers_at(axis, run.positions)
+      tests.push(
+        range_test(axis.name, numbers[0], numbers[numbers.size - 1], run.is_lowest, run.is_highest)
+      )
+    }
+  }
+
+  if not rest.is_empty() { tests.push(list_test(axis, rest)) }
+  parenthesized(tests.join(" or "), tests.size > 1)
+}
+
+// A bound is left out if the variable has no value beyond it.
+fn range_test(name: Str, low: Int, high: Int, is_lowest: Bool, is_highest: Bool) -> Text {
+  if is_lowest { return "{name} <= {high}" }
+  if is_highest { return "{name} >= {low}" }
+  "{low} <= {name} <= {high}"
 }
 
 fn list_test(axis: Axis, positions: [Size]) -> Text {
+  if positions is [only] { return "{axis.name} == {axis.domain.value_at(only)}" }
   "{axis.name} in [{positions.map(position => "{axis.domain.value_at(position)}").join(", ")}]"
 }
 
@@ -110,9 +181,8 @@ fn numbers_at(axis: Axis, positions: [Size]) -> List<Int> {
 // Returns none unless the chosen numbers are a single run, or all but a single run of several.
 fn interval_test(name: Str, chosen: [Int], others: [Int]) -> Text? {
   if span(chosen, others) is some((low, high)) {
-    if others.all(other => other > high) { return "{name} <= {high}" }
-    if others.all(other => other < low) { return "{name} >= {low}" }
-    return "{low} <= {name} <= {high}"
+    is_lowest = others.all(other => other > high)
+    return range_test(name, low, high, is_lowest, is_highest: others.all(other => other < low))
   }
 
   (low, high) = try span(others, chosen)

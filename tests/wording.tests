@@ -94,6 +94,19 @@ test "two ranges print as two ranges" {
   expect reads_back(mains)
 }
 
+test "a run of five is a range, on whichever side is shorter, and one of four is listed" {
+  text = each(
+    "n in [1, 2, 3, 4, 9]",
+    "not n in [1, 2, 3, 4, 9]",
+    "(1 <= n <= 5 or n == 9)",
+    "(n <= 4 or n >= 26 or n in [7, 9])",
+    "(n <= 9 or 16 <= n <= 24)",
+    "not (10 <= n <= 14 or n in [2, 20, 22])",
+  )
+
+  expect Contract(Space([Variable.range("n", 0, 30)]), text, "true").assumption() == text
+}
+
 test "ranges of a variable with a million values print briefly" {
   condition = each(
     "100000 <= khz <= 300000 or 600000 <= khz <= 800000",
