@@ -83,9 +83,7 @@ fn Cover.grow(self, seed: Size) -> Block {
   block
 }
 
-internal fn all_positions(axis: Axis) -> List<Size> {
-  List.filled_by(axis.size, position => position)
-}
+fn all_positions(axis: Axis) -> List<Size> { List.filled_by(axis.size, position => position) }
 
 fn Cover.may_overlap(self) -> Bool { @total_depth <= max_mean_depth * @roles.size }
 

@@ -1,7 +1,7 @@
 // Puts a set of cases in words, as a condition that the parser can read back.
 
 import ./covers { Block, Cover, Role }
-import ./spaces { Axis, Space }
+import ./spaces { Axis, Space, Value }
 
 // A run of this many neighboring numbers is written as a range, and never listed.
 const long_run = 5
@@ -67,16 +67,9 @@ fn limited_variables(axes: [Axis], block: Block) -> List<Size> {
   variables
 }
 
-// Says of each of a variable's positions whether it's one of these.
-fn marked(axis: Axis, positions: [Size]) -> List<Bool> {
-  var is_listed = List.filled(axis.size, false)
-  for position in positions { is_listed[position] = true }
-  is_listed
-}
-
 fn other_positions(axis: Axis, positions: [Size]) -> List<Size> {
-  is_listed = marked(axis, positions)
-  var others = List<Size>()
+  var is_listed = List.filled(axis.size, false), others = List<Size>()
+  for position in positions { is_listed[position] = true }
   for position in 0..axis.size {
     if not is_listed[position] { others.push(position) }
   }
@@ -91,49 +84,42 @@ fn value_test(axis: Axis, positions: [Size]) -> Text {
     return if positions[0] == 1 { name } else { "not {name}" }
   }
 
-  if positions.size == 1 { return list_test(axis, positions) }
+  if positions.size == 1 { return list_test(name, values_at(axis, positions)) }
   others = other_positions(axis, positions)
-  if interval_test(name, numbers_at(axis, positions), numbers_at(axis, others)) is some(text) {
-    return text
-  }
-
+  (chosen, excluded) = (numbers_at(axis, positions), numbers_at(axis, others))
+  if interval_test(name, chosen, excluded) is some(text) { return text }
   if others is [only] { return "{name} != {axis.domain.value_at(only)}" }
-  is_negated = positions.size > others.size
-  listed = if is_negated { others } else { positions }
-  if not has_long_run(axis, listed) {
-    return if is_negated { "not {list_test(axis, listed)}" } else { list_test(axis, listed) }
+
+  if positions.size <= others.size {
+    if not has_long_run(chosen, excluded) { return list_test(name, values_at(axis, positions)) }
+  } else if not has_long_run(excluded, chosen) {
+    return "not {list_test(name, values_at(axis, others))}"
   }
 
   // With ranges, the side that has fewer values needn't have the shorter text.
-  allowed = runs_test(axis, positions)
-  ruled_out = "not {runs_test(axis, others)}"
+  allowed = runs_test(name, chosen, excluded)
+  ruled_out = "not {runs_test(name, excluded, chosen)}"
   if ruled_out.size < allowed.size { ruled_out } else { allowed }
 }
 
-fn has_long_run(axis: Axis, positions: [Size]) -> Bool {
-  axis.domain is :range(_, _) | :numbers(_)
-    and positions.size >= long_run
-    and runs_of(axis, positions).any(run => run.positions.size >= long_run)
+fn has_long_run(numbers: [Int], others: [Int]) -> Bool {
+  numbers.size >= long_run and runs_of(numbers.sorted(), others).any(run => run.size >= long_run)
 }
 
-// Neighboring values of a number variable, in ascending order.
-data Run { positions: List<Size>, is_lowest: Bool, is_highest: Bool }
+// Splits ascending numbers wherever one of the others lies between them.
+fn runs_of(numbers: [Int], others: [Int]) -> List<[Int]> {
+  from numbers
 
-// Groups some of a number variable's values, going by their size and not their declared order.
-fn runs_of(axis: Axis, positions: [Size]) -> List<Run> {
-  is_chosen = marked(axis, positions)
-  var ascending = covers.all_positions(axis)
-  if axis.domain is :numbers(numbers) { ascending.sort_by_int(position => numbers[position]) }
+  var follows_another = List.filled(numbers.size + 1, false)
+  for other in others {
+    follows_another[numbers.partition_point(number => number < other)] = true
+  }
 
-  chunks = ascending.chunks_by(position => is_chosen[position])
-  var runs = List<Run>()
-  for at, chunk in chunks {
-    if is_chosen[chunk[0]] {
-      runs.push(Run {
-        positions: copy chunk,
-        is_lowest: at == 0,
-        is_highest: at == chunks.size - 1,
-      })
+  var runs = List<[Int]>(), start = 0
+  for end in 1..=numbers.size {
+    if end == numbers.size or follows_another[end] {
+      runs.push(numbers[start..end])
+      start = end
     }
   }
 
@@ -141,20 +127,21 @@ fn runs_of(axis: Axis, positions: [Size]) -> List<Run> {
 }
 
 // Writes each long run as a range, and lists the rest, as in `(1 <= x <= 9 or x in [12, 15])`.
-fn runs_test(axis: Axis, positions: [Size]) -> Text {
-  var tests = List<Text>(), rest = List<Size>()
-  for run in runs_of(axis, positions) {
-    if run.positions.size < long_run {
-      rest.extend(run.positions)
+fn runs_test(name: Str, chosen: [Int], others: [Int]) -> Text {
+  least_other = others.min() else return "true"
+  greatest_other = others.max() else return "true"
+  ascending = chosen.sorted()
+  var tests = List<Text>(), rest = List<Value>()
+  for run in runs_of(ascending, others) {
+    if run.size < long_run {
+      for number in run { rest.push(:number(number)) }
     } else {
-      numbers = numbers_at(axis, run.positions)
-      tests.push(
-        range_test(axis.name, numbers[0], numbers[numbers.size - 1], run.is_lowest, run.is_highest)
-      )
+      (low, high) = (run[0], run[run.size - 1])
+      tests.push(range_test(name, low, high, high < least_other, low > greatest_other))
     }
   }
 
-  if not rest.is_empty() { tests.push(list_test(axis, rest)) }
+  if not rest.is_empty() { tests.push(list_test(name, rest)) }
   parenthesized(tests.join(" or "), tests.size > 1)
 }
 
@@ -165,9 +152,13 @@ fn range_test(name: Str, low: Int, high: Int, is_lowest: Bool, is_highest: Bool)
   "{low} <= {name} <= {high}"
 }
 
-fn list_test(axis: Axis, positions: [Size]) -> Text {
-  if positions is [only] { return "{axis.name} == {axis.domain.value_at(only)}" }
-  "{axis.name} in [{positions.map(position => "{axis.domain.value_at(position)}").join(", ")}]"
+fn list_test(name: Str, values: [Value]) -> Text {
+  if values is [only] { return "{name} == {only}" }
+  "{name} in [{values.map(value => "{value}").join(", ")}]"
+}
+
+fn values_at(axis: Axis, positions: [Size]) -> List<Value> {
+  positions.map(position => axis.domain.value_at(position))
 }
 
 // This is empty unless the variable's values are numbers.
