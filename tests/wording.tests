@@ -128,3 +128,8 @@ test "ranges and a single value print briefly beside another variable" {
   expect "{contract}".size < 150
   expect reads_back(contract)
 }
+
+test "a wire between two bytes reads back" {
+  space = Space([Variable.range("x", 0, 255), Variable.range("y", 0, 255)])
+  expect reads_back(Contract(space, "true", each("x == y", "x != y", "y == x + 1")))
+}
