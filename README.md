@@ -177,8 +177,8 @@ more than 100 million cases, unless you pass a larger `max_cases`. With a millio
   be very long: the parity of twenty flags comes to 100 MB, and takes 2 GB to write. Keep a
   contract's own conditions if you'll need to make it again.
 
-Printing also slows down as a variable gets more values. `x == y` takes a second with 1,000 values
-each, and eight times as long whenever they double.
+A wire such as `x == y`, `x != y` or `y == x + 1` prints in a time that grows about as the number of
+cases does. With 4,096 values each, that's two or three seconds, for 117 KB.
 
 ## What's proved
 These rules are about what contracts say of each case. Getting that from the text of a condition, and
@@ -253,6 +253,7 @@ the same conditions written in one space.
   other variables. Drawn contracts' lists are searched for five neighboring numbers, which should be a
   range. A refusal's text, with its values and their order, is compared for drawn parts
   with what changing the values by hand gives, and each case that it describes is tried.
+- How long printing takes. test/wide_wires.stet times wires between wide variables.
 
 Where a call isn't proved free of panics, as in printing, its indexes and arithmetic are checked at
 run time. Printing isn't proved to end.

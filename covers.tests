@@ -1,3 +1,4 @@
+import random
 import ./spaces { Variable }
 
 fn grid() -> Space {
@@ -59,4 +60,23 @@ test "a cover that has stopped overlapping is still exact" {
   }
 
   expect covered == roles
+}
+
+test "the obstacles that a cover keeps don't change its blocks" (seed: u64) {
+  var rng = random.new(seed)
+  var variables: List<Variable> = [
+    Variable.range("x", 0, 79),
+    Variable.range("y", 0, 11),
+    Variable.flag("z"),
+  ]
+  rng.shuffle(edit variables)
+  space = Space(variables)
+
+  // With few cases outside, it takes a long search to find each.
+  var roles = List.filled(space.case_count, Role.inside)
+  for _ in 0..rng.between(10, 60) { roles[rng.below(roles.size)] = :outside }
+
+  var forgetful = Cover(space, roles, is_inverted: false)
+  while forgetful.extend() { forgetful.obstacles.clear() }
+  expect blocks_for(space, roles, is_inverted: false) == forgetful.finish()
 }
