@@ -36,3 +36,11 @@ test "a refusal names one of two added assumptions" {
   expect "{refusal(Contract(space, ours, "true"), Contract(space, theirs, "true"))}"
     == "it assumes more: only the original covers {values}"
 }
+
+test "the case with no variables is called that, in a refusal and by itself" {
+  space = Space([])
+  expect "{refusal(Contract(space, "false", "true"), Contract(space, "true", "true"))}"
+    == "it assumes more: only the original covers the case with no variables"
+  case = Contract(space, "true", "false").impossible_case([]) else panic("none was found")
+  expect "{case}" == "the case with no variables"
+}
