@@ -1,6 +1,6 @@
 // Refusals in which several variables are to blame at once.
 
-import contracts { Contract, Refusal, Space, Variable }
+import contracts { Contract, Fault, Refusal, Space, Variable }
 
 fn flags(names: [Str]) -> Space { Space(names.map(name => Variable.flag(name))) }
 
@@ -43,4 +43,33 @@ test "the case with no variables is called that, in a refusal and by itself" {
     == "it assumes more: only the original covers the case with no variables"
   case = Contract(space, "true", "false").impossible_case([]) else panic("none was found")
   expect "{case}" == "the case with no variables"
+}
+
+test "a refusal ends by saying which cases it means, whichever variables are hidden or left out" {
+  var hidden = List<Str>(), left_out = List<Text>(), listed = List<Text>()
+  for name in ["a", "b", "c"] {
+    match each(0..3) {
+      0 => hidden.push(name)
+      1 => left_out.push(name)
+      else => listed.push("{name} = false")
+    }
+  }
+
+  summary = Contract(flags(["a", "b", "c"]), "true", "false").hiding(hidden)
+  case = summary.impossible_case([]) else panic("none was found")
+  (fault, opening) = each(
+    (Fault.assumes_more, "it assumes more: only the original covers"),
+    (Fault.promises_less, "it promises less: only the original rules out"),
+  )
+
+  cases = if hidden.size == 3 {
+    "the case with no variables"
+  } else if listed.is_empty() {
+    "every case"
+  } else {
+    listed.join(", ")
+  }
+
+  expect "{Refusal { fault, case, left_out }}" == "{opening} {cases}"
+  expect not "{case}".is_blank()
 }
