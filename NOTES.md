@@ -58,8 +58,10 @@ None.
   that has both faults is reported as assuming more.
 - In choosing which variables a refusal's text leaves out, the other fault doesn't count as the same.
   A case printed by itself always lists them all.
+- In a space with no variables, the case prints as "the case with no variables", in a refusal too.
 - Two refusals are equal when they have the same fault and case, and leave out the same variables.
-  One that a caller builds from just a fault and a case leaves out none.
+  One that a caller builds from just a fault and a case leaves out none. If a caller leaves them all
+  out, its text says "every case".
 - Names and words are ASCII letters, digits and underscores, don't start with a digit, and aren't
   keywords. A word can't also be a variable's name. A variable needs a value, and lists none twice.
 - A variable may be compared with a number that it can't have. Comparing two sides that have no word

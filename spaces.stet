@@ -300,11 +300,12 @@ Case is Shown {
 }
 
 internal fn Case.text_without(self, names: [Text]) -> Text {
-  @space.axes
-    .filter_map(axis => {
-      if names.has(axis.name) { none } else { "{axis.name} = {axis.value_in(@number)}" }
-    })
-    .join(", ")
+  if @space.axes.is_empty() { return "the case with no variables" }
+  values = @space.axes.filter_map(axis => {
+    if names.has(axis.name) { none } else { "{axis.name} = {axis.value_in(@number)}" }
+  })
+
+  if values.is_empty() { "every case" } else { values.join(", ") }
 }
 
 internal fn Axis.value_in(self, case: Size) -> Value { @domain.value_at(@position_in(case)) }

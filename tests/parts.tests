@@ -93,7 +93,7 @@ test "a refusal lists every variable if none would stay" {
   expect refusal(Contract(fixed, "true", "true"), Contract(fixed, "true", "false"))
     == "it promises less: only the original rules out version = 1"
   expect refusal(Contract(Space([]), "false", "true"), over([]))
-    == "it assumes more: only the original covers "
+    == "it assumes more: only the original covers the case with no variables"
 }
 
 test "a refusal that's built from a fault and a case lists every variable" {

@@ -158,6 +158,7 @@ test "a refusal's text leaves out each variable in turn that it can, or else non
       :promises_less => "it promises less: only the original rules out"
     }
 
+    if all.is_empty() { all.push("the case with no variables") }
     listed = if staying.is_empty() { all } else { staying }
     expect "{refusal}" == "{opening} {listed.join(", ")}"
     expect refusal.left_out == if staying.is_empty() { [] } else { left_out }
