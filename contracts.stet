@@ -345,7 +345,6 @@ fn shortened<T: Table>(refusal: Refusal, candidate: T, original: T) -> Refusal {
   proof spaces.varying_nothing_keeps_the_case(refusal.case)
   for at, axis in axes {
     invariant is_always_faulty(refusal, left_out, candidate, original)
-    invariant every later in at..axes.size { not left_out.has(axes[later].name) }
     invariant left_out.size <= at
       and (left_out.size == at) == every done in 0..at { left_out.has(axes[done].name) }
     invariant every done in 0..at {

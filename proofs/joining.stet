@@ -134,8 +134,6 @@ internal proof fn joint_spaces_are_equal(a: Space, given: [Space], b: Space, reo
   require every space in reordered { given.has(space) }
   claim a == b
 
-  prove includes_all(a, reordered) and includes_all(b, given)
-
   if is_sorted(a) and is_sorted(b) { sorted_spaces_are_equal(a, b) }
 }
 
@@ -150,10 +148,6 @@ internal proof fn joining_in_groups(
   claim is_joint(joint, left + right)
 
   prove includes_all(joint, left + right)
-
-  prove every axis in b.axes {
-    any each in right { each.has(axis.name, axis.domain) }
-  }
 }
 
 internal proof fn groups_can_be_joined(a: Space, left: [Space], b: Space, right: [Space]) {

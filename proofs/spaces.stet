@@ -211,8 +211,6 @@ internal proof fn variables_identify_a_space(a: Space, b: Space) {
 
   prove every at in 0..=a.axes.size {
     stride_at(a.axes, a.case_count, at) == stride_at(b.axes, b.case_count, at)
-  } by {
-    strides_count_combinations(a, at)
   }
 }
 
@@ -247,7 +245,6 @@ internal proof fn renaming_back_restores_the_variables(
 
   prove back.all_distinct(pair => pair.0)
   prove every at, axis in space.axes { new_name(back, renamed.axes[at].name) == axis.name }
-  prove renamed.declared_after(back) == space.declared()
 }
 
 internal proof fn varying_keeps_the_other_positions(from: Case, names: [Text]) {
@@ -257,8 +254,6 @@ internal proof fn varying_keeps_the_other_positions(from: Case, names: [Text]) {
     from.varies_only(names, case) == every axis in space.axes {
       names.has(axis.name) or axis.position_in(case) == axis.position_in(from.number)
     }
-  } by {
-    values_match_positions(space, case, from.number)
   }
 }
 
