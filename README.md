@@ -39,10 +39,10 @@ It prints:
     true
     it assumes more: only the original covers supply = 9
 
-Every case with the values in a refusal's text has the fault that it names. The variables are taken in
-order, and one is left out if the fault stays the same whatever values it and those already left out
-have together. If none would stay, it lists them all. So of two dropped promises, it may name only
-the later. `refusal.case` is the whole case, which here prints as
+Every case with the values in a refusal's text has the fault that it names. The variables are taken
+in order, and one is left out if the fault stays the same whatever values it and those already left
+out have together. So of two dropped promises, the text may name only the later. If no variable would
+stay, it lists them all. `refusal.case` is the whole case, which here prints as
 `supply = 9, rail = 0, steady = false`.
 
 demo/main.stet is a longer example. `stet build demo/main.stet -o tmp/demo` builds it.
@@ -250,9 +250,9 @@ the same conditions written in one space.
 - Which failure, and which name, is given when a join, a verdict or a renaming is refused.
 - All printed text. `assumption()` and `promise()` are read back in drawn spaces of up to 1,500
   cases, and for one contract of ten million. The text of a limited contract is read without the
-  other variables. Drawn contracts' lists are searched for five neighboring numbers, which should be a
-  range. A refusal's text, with its values and their order, is compared for drawn parts
-  with what changing the values by hand gives, and each case that it describes is tried.
+  other variables. Drawn contracts are checked for a list that holds five neighboring numbers.
+  A refusal's text, with its values and their order, is compared for drawn parts with what changing
+  the values by hand gives, and each case that it describes is tried.
 - How long printing takes. test/wide_wires.stet times wires between wide variables.
 
 Where a call isn't proved free of panics, as in printing, its indexes and arithmetic are checked at

@@ -1,4 +1,6 @@
 # Reviews
+The owner has settled all six gaps below. Gaps 2, 4, 5 and 6 are fixed. Gaps 1 and 3 stay as they are,
+and README.md warns of both.
 
 ## 2027-01-09, at cdd0f17
 **No bug found.** Four gaps are listed below for the owner to decide.

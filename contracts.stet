@@ -353,6 +353,8 @@ fn shortened<T: Table>(refusal: Refusal, candidate: T, original: T) -> Refusal {
 
     names = left_out + [copy axis.name]
     proof spaces.varying_the_next(refusal.case, at, left_out, names)
+
+    // A variable with one value adds no cases, so trying them all again would be wasted.
     if axis.size == 1 or keeps_fault(refusal, names, candidate, original) { left_out = names }
   }
 
@@ -402,6 +404,7 @@ fn keeps_fault<T: Table>(refusal: Refusal, names: [Text], candidate: T, original
       if from.varies_only(names, done) { is_faulty(refusal, done, candidate, original) }
     }
 
+    // Cases with other values are skipped. The last variable that differs gives the longest jump.
     if fixed.last_where(axis => axis.position_in(case) != axis.position_in(from.number))
         is some(axis) {
       case = axis.next_case_with(axis.position_in(from.number), after: case)
