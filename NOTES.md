@@ -1,8 +1,5 @@
 # Notes
 
-## Open questions about the spec
-None.
-
 ## Rules that must always hold
 1. Composing the same parts gives the same contract, in any order and any grouping.
 2. A replacement is accepted exactly when it assumes no more and promises no less, so swapping it in
@@ -28,51 +25,51 @@ None.
 13. Renaming changes names and nothing else, so renaming back gives an equal contract.
 
 ## Other rules that a user would notice
-- Variables with the same name are one variable, and must have the same kind and the same values in
-  the same order. No space's word can be another's variable. Otherwise a call fails with that name.
-- The joint space of equal spaces is that space. Otherwise it has all their variables, in ASCII order
-  of name. It's refused if it has more than 100 million cases, and more than each space given.
-- Each call joins only the contracts that it's given. So a group of parts can be refused as too large
-  though it's accepted beside a still larger part, and an accepted replacement's extra variables can
-  clash with another part's when the two are composed.
-- If spaces can't be joined for several reasons, a name that's declared differently is reported
-  first, then a word that's also a variable, and then the size. The contracts' order doesn't matter.
-- A contract judges any case that has all of its variables, declared alike. Otherwise the call fails
-  with the first of its variables that's missing or differs.
-- Renaming applies all its pairs at once, and never renames a word. It fails with the name if an old
-  name is unknown or given twice, even in two equal pairs, or if a space would refuse the result.
-- A summary assumes a case if the original does for all values of the hidden variables, and forbids
-  it if the original does for all of them. The hidden names, and their words, are free again.
-- Renaming and hiding keep the variables' order, and never refuse a space for its size.
-- Each merged viewpoint binds wherever its own assumption holds, even if the others' don't.
+These are the ones that neither SPEC.md nor README.md gives.
+
+**Variables and conditions**
+- Names and words are ASCII letters, digits and underscores, don't start with a digit, and aren't
+  keywords.
+- A variable may be compared with a number that it can't have. Comparing two sides that have no word
+  in common is refused, as a likely slip. `x in []` is false.
+- Comparisons of flags or other conditions don't chain, and they can't come before `in`.
+- A chain is checked for two neighboring plain numbers when it ends. So any other mistake in the chain
+  is reported first, and a mistake after it isn't.
+- A condition is refused if its parentheses nest 200 deep, if a number in it needs more than 64 bits,
+  or if its arithmetic could overflow 128 bits, going by each variable's largest magnitude.
+- A case is one moment. Contracts say nothing about time or sequences.
 - A promise counts only where its assumption holds, so two wordings that differ only outside the
   assumption are the same contract.
-- Only the number of cases is limited, and not one variable's values.
+
+**Combining**
 - Composing or merging an empty list fails with `NoContracts`. With no existing parts, the missing
   part is the system's own contract.
 - A composition's assumption also holds wherever a part breaks its promise, since that isn't the
   fault of the surroundings. Its printed assumption shows those cases.
 - Parts that assume each other's promises don't thereby promise anything outright.
-- A case is one moment. Contracts say nothing about time or sequences.
-- A refusal shows the first faulty case, counting with the first variable changing fastest. A case
-  that has both faults is reported as assuming more.
-- In choosing which variables a refusal's text leaves out, the other fault doesn't count as the same.
-  A case printed by itself always lists them all.
-- In a space with no variables, the case prints as "the case with no variables", in a refusal too.
+- Each merged viewpoint binds wherever its own assumption holds, even if the others' don't.
+
+**Different spaces**
+- Each call joins only the contracts that it's given, so an accepted replacement's extra variables can
+  clash with another part's when the two are composed.
+- If spaces can't be joined for several reasons, a name that's declared differently is reported
+  first, then a word that's also a variable, and then the size. The contracts' order doesn't matter.
+- If a contract can't judge a case, it reports the first of its own variables that's missing or differs.
+- Renaming never renames a word, and its failure gives the name at fault. Two equal pairs count as
+  giving a name twice.
+- Hiding a variable frees its words too. Renaming and hiding never refuse a space for its size.
+
+**Refusals**
+- A case that has both faults counts only as assuming more. In choosing which variables the text
+  leaves out, the other fault doesn't count as the same.
 - Two refusals are equal when they have the same fault and case, and leave out the same variables.
   One that a caller builds from just a fault and a case leaves out none. If a caller leaves them all
   out, its text says "every case".
-- Names and words are ASCII letters, digits and underscores, don't start with a digit, and aren't
-  keywords. A word can't also be a variable's name. A variable needs a value, and lists none twice.
-- A variable may be compared with a number that it can't have. Comparing two sides that have no word
-  in common is refused, as a likely slip. `x in []` is false.
-- A chain is checked for two neighboring plain numbers once it has been read, so any other mistake in
-  it is reported first.
-- Comparisons of flags or other conditions don't chain, and they can't come before `in`.
-- A condition is refused if its parentheses nest 200 deep, if a number in it needs more than 64 bits,
-  or if its arithmetic could overflow 128 bits, going by each variable's largest magnitude.
-- A printed condition lists values and ranges, and never arithmetic, so `x == y` comes back as one
-  alternative for each value. It's usually short, but not always the shortest.
+
+**Printing**
+- In a space with no variables, the case prints as "the case with no variables", in a refusal too.
+- A printed condition lists values and ranges, so `x == y` comes back as one alternative for each
+  value. It's usually short, but not always the shortest.
 - No printed list holds five or more neighboring values of a number variable, whether it allows them
   or rules them out. Such a run is a range. Values are neighbors if the variable has none between them
-  in size, whatever their declared order.
+  in size, whatever their declared order. Words never make a range.
