@@ -35,7 +35,7 @@ fn means(text: Str, expected: fn(Row) -> Bool) -> Bool {
 }
 
 // Returns the column and the problem of a condition that's refused.
-fn refusal(text: Str) -> Text {
+fn mistake_in(text: Str) -> Text {
   space = plant()
   _ = parse(space, text) catch e { return "{e.column}: {e.problem}" }
   "accepted"
@@ -131,7 +131,7 @@ test "either side of any comparison is refused if it could overflow" {
 }
 
 test "the left side of an empty list is refused if it could overflow" {
-  expect refusal("x * 18446744073709551615 * 18446744073709551615 in []")
+  expect mistake_in("x * 18446744073709551615 * 18446744073709551615 in []")
     == "1: this could overflow 128 bits"
   expect means("x * 18446744073709551615 in []", _ => false)
 }
@@ -145,8 +145,8 @@ test "overflow is refused in any place of a chain or a list, however short" {
 
   comparison = each("0 <= {operands.join(" != ")}", "{operands[0]} in [{operands[1..].join(", ")}]")
   text = each("", "false and ", "true or ", "not ") + comparison
-  expect refusal(text).ends_with(": this could overflow 128 bits")
-  expect refusal(text.replace(" * 18446744073709551615", "")) == "accepted"
+  expect mistake_in(text).ends_with(": this could overflow 128 bits")
+  expect mistake_in(text.replace(" * 18446744073709551615", "")) == "accepted"
 }
 
 test "a variable's largest magnitude counts, whatever its sign or its place" {
@@ -179,10 +179,10 @@ test "the largest sum that fits is accepted, and one more is refused" {
   // This is 2^63 * (2^64 - 1) + (2^63 - 1), or 2^127 - 1.
   most = "9223372036854775808 * 18446744073709551615 + 9223372036854775807"
   expect means("-({most}) < x < {most}", _ => true)
-  expect refusal("x < {most} + 1") == "5: this could overflow 128 bits"
+  expect mistake_in("x < {most} + 1") == "5: this could overflow 128 bits"
 
   // Terms count by their magnitudes, even where they would cancel.
-  expect refusal("x < {most} - 1") == "5: this could overflow 128 bits"
+  expect mistake_in("x < {most} - 1") == "5: this could overflow 128 bits"
 }
 
 type Token =
@@ -208,34 +208,34 @@ test "any run of tokens is refused or can be worked out" (tokens: List<Token>) {
 }
 
 test "a mistake is refused, with its place" {
-  expect refusal("") == "1: expected a variable or a value"
-  expect refusal("a and") == "6: expected a variable or a value"
-  expect refusal("mode == rnu") == "9: 'rnu' isn't a variable or a value"
-  expect refusal("mode == park") == "9: the two sides have no word in common"
-  expect refusal("mode == a") == "9: the two sides are different kinds of value"
-  expect refusal("a and mode") == "7: expected a condition"
-  expect refusal(" mode") == "2: expected a condition"
-  expect refusal("mode = run") == "6: expected an operator or the end"
-  expect refusal("(a or b") == "8: expected ')'"
-  expect refusal("mode in [idle run]") == "15: expected ',' or ']'"
-  expect refusal("a in [b]") == "1: a condition can't come before 'in'"
-  expect refusal("a == b == a") == "6: comparisons of conditions don't chain"
-  expect refusal("mode < run") == "1: expected a number"
-  expect refusal("x == run") == "6: expected a number"
-  expect refusal("x + a > 0") == "5: expected a number"
-  expect refusal("x + 1") == "1: expected a condition"
-  expect refusal("x < 18446744073709551615") == "accepted"
-  expect refusal("a == b != a") == "6: comparisons of conditions don't chain"
-  expect refusal("(x < 1) in [a]") == "1: a condition can't come before 'in'"
-  expect refusal("park == mode") == "9: the two sides have no word in common"
-  expect refusal("idle == run") == "9: the two sides have no word in common"
-  expect refusal("mode != park") == "9: the two sides have no word in common"
-  expect refusal("mode in [idle, run, park]") == "21: the two sides have no word in common"
-  expect refusal("x in 1") == "6: expected '['"
-  expect refusal("a <= b") == "1: expected a number"
-  expect refusal("a andb") == "3: expected an operator or the end"
-  expect refusal("x < 2x") == "5: '2x' isn't a variable or a value"
-  expect refusal("x < 18446744073709551616") == "5: this number doesn't fit in 64 bits"
+  expect mistake_in("") == "1: expected a variable or a value"
+  expect mistake_in("a and") == "6: expected a variable or a value"
+  expect mistake_in("mode == rnu") == "9: 'rnu' isn't a variable or a value"
+  expect mistake_in("mode == park") == "9: the two sides have no word in common"
+  expect mistake_in("mode == a") == "9: the two sides are different kinds of value"
+  expect mistake_in("a and mode") == "7: expected a condition"
+  expect mistake_in(" mode") == "2: expected a condition"
+  expect mistake_in("mode = run") == "6: expected an operator or the end"
+  expect mistake_in("(a or b") == "8: expected ')'"
+  expect mistake_in("mode in [idle run]") == "15: expected ',' or ']'"
+  expect mistake_in("a in [b]") == "1: a condition can't come before 'in'"
+  expect mistake_in("a == b == a") == "6: comparisons of conditions don't chain"
+  expect mistake_in("mode < run") == "1: expected a number"
+  expect mistake_in("x == run") == "6: expected a number"
+  expect mistake_in("x + a > 0") == "5: expected a number"
+  expect mistake_in("x + 1") == "1: expected a condition"
+  expect mistake_in("x < 18446744073709551615") == "accepted"
+  expect mistake_in("a == b != a") == "6: comparisons of conditions don't chain"
+  expect mistake_in("(x < 1) in [a]") == "1: a condition can't come before 'in'"
+  expect mistake_in("park == mode") == "9: the two sides have no word in common"
+  expect mistake_in("idle == run") == "9: the two sides have no word in common"
+  expect mistake_in("mode != park") == "9: the two sides have no word in common"
+  expect mistake_in("mode in [idle, run, park]") == "21: the two sides have no word in common"
+  expect mistake_in("x in 1") == "6: expected '['"
+  expect mistake_in("a <= b") == "1: expected a number"
+  expect mistake_in("a andb") == "3: expected an operator or the end"
+  expect mistake_in("x < 2x") == "5: '2x' isn't a variable or a value"
+  expect mistake_in("x < 18446744073709551616") == "5: this number doesn't fit in 64 bits"
 }
 
 test "a mistake's place counts lines, and columns from the start of its line" {
@@ -274,9 +274,9 @@ test "a long condition is read, and a deep one is refused" {
   expect means("a" + " and a or a implies a".repeat(2000), _ => true)
   expect means("not ".repeat(100_001) + "a", r => not r.a)
   expect means("(not ".repeat(199) + "a" + ")".repeat(199), r => not r.a)
-  expect refusal("(".repeat(200) + "a" + ")".repeat(200))
+  expect mistake_in("(".repeat(200) + "a" + ")".repeat(200))
     == "201: the parentheses are nested too deeply"
-  expect refusal("(".repeat(100_000)) == "201: the parentheses are nested too deeply"
+  expect mistake_in("(".repeat(100_000)) == "201: the parentheses are nested too deeply"
 }
 
 test "the deepest conditions are worked out, with every operator at each level" {

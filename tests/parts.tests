@@ -4,26 +4,14 @@ import contracts {
   Contract, DifferentSpaces, Refusal, RenamedTwice, Space, SpaceError, UnknownVariable, Variable,
   compose, merge, missing_part,
 }
-
-fn supply() -> Variable { Variable.range("supply", 0, 15) }
-fn rail() -> Variable { Variable.range("rail", 0, 7) }
-fn steady() -> Variable { Variable.flag("steady") }
-
-fn regulator() -> Contract {
-  Contract(Space([supply(), rail()]), "9 <= supply <= 12", "rail == 5")
+import ./helpers {
+  board, declaring, oscillator, rail, ranges, refusal, regulator, stage, steady, supply,
+  variable_names,
 }
 
 fn cheaper() -> Contract {
   Contract(Space([supply(), rail()]), "supply >= 10", "rail == 5")
 }
-
-fn oscillator() -> Contract { Contract(Space([steady(), rail()]), "rail == 5", "steady") }
-
-fn board() -> Contract {
-  Contract(Space([supply(), steady()]), "9 <= supply <= 12", "steady")
-}
-
-fn names(contract: Contract) -> List<Text> { contract.space.variables().map(each => each.name) }
 
 test "parts are wired together by name" {
   system = compose([regulator(), oscillator()])
@@ -33,12 +21,12 @@ test "parts are wired together by name" {
 }
 
 test "a refusal's case is in the joint space, and can be put to each part" {
-  first = cheaper().why_not_replace(regulator()) else panic("it was accepted")
+  first = refusal(cheaper(), regulator())
   expect "{first}" == "it assumes more: only the original covers supply = 9"
   expect "{first.case}" == "supply = 9, rail = 0"
   expect board().verdict(first.case) fails DifferentSpaces.missing("steady")
 
-  second = compose([cheaper(), oscillator()]).why_not_replace(board()) else panic("it was accepted")
+  second = refusal(compose([cheaper(), oscillator()]), board())
   expect "{second}" == "it assumes more: only the original covers rail = 0, supply = 9"
   expect "{second.case}" == "rail = 0, steady = false, supply = 9"
   expect cheaper().verdict(second.case) == :not_assumed
@@ -46,14 +34,10 @@ test "a refusal's case is in the joint space, and can be put to each part" {
   expect board().verdict(second.case) == :broken
 }
 
-fn refusal(candidate: Contract, original: Contract) -> Text {
-  "{candidate.why_not_replace(original) else panic("it was accepted")}"
-}
-
 test "a refusal for promising less leaves out a variable that only the candidate has" {
   space = Space([supply(), rail(), Variable.flag("lamp")])
   looser = Contract(space, "9 <= supply <= 12", "4 <= rail <= 5")
-  expect refusal(looser, regulator())
+  expect "{refusal(looser, regulator())}"
     == "it promises less: only the original rules out rail = 4, supply = 9"
 }
 
@@ -62,9 +46,9 @@ fn pump() -> Contract {
 }
 
 test "a refusal keeps a variable that can turn one fault into the other" {
-  expect refusal(Contract(pump().space, "on", "true"), pump())
+  expect "{refusal(Contract(pump().space, "on", "true"), pump())}"
     == "it assumes more: only the original covers on = false"
-  expect refusal(Contract(pump().space, "not on", "true"), pump())
+  expect "{refusal(Contract(pump().space, "not on", "true"), pump())}"
     == "it promises less: only the original rules out on = false, flow = false"
 }
 
@@ -76,23 +60,23 @@ test "a refusal shows words, and leaves out a variable with a single value" {
   ])
 
   fan = Contract(space, "true", "speed >= 1")
-  expect refusal(Contract(space, "mode != boost", "speed >= 1"), fan)
+  expect "{refusal(Contract(space, "mode != boost", "speed >= 1"), fan)}"
     == "it assumes more: only the original covers mode = boost"
 }
 
 test "a refusal keeps the later of two variables that only end its fault together" {
-  expect refusal(Contract(pump().space, "on and flow", "flow"), pump())
+  expect "{refusal(Contract(pump().space, "on and flow", "flow"), pump())}"
     == "it assumes more: only the original covers flow = false"
 }
 
 test "a refusal lists every variable if none would stay" {
-  expect refusal(Contract(pump().space, "false", "true"), pump())
+  expect "{refusal(Contract(pump().space, "false", "true"), pump())}"
     == "it assumes more: only the original covers on = false, flow = false"
 
   fixed = Space([Variable.range("version", 1, 1)])
-  expect refusal(Contract(fixed, "true", "true"), Contract(fixed, "true", "false"))
+  expect "{refusal(Contract(fixed, "true", "true"), Contract(fixed, "true", "false"))}"
     == "it promises less: only the original rules out version = 1"
-  expect refusal(Contract(Space([]), "false", "true"), over([]))
+  expect "{refusal(Contract(Space([]), "false", "true"), declaring([]))}"
     == "it assumes more: only the original covers the case with no variables"
 }
 
@@ -112,12 +96,10 @@ test "viewpoints with their own variables can contradict each other" {
   cooling = Contract(Space([Variable.flag("hot"), Variable.flag("fan")]), "hot", "fan")
   quiet = Contract(Space([Variable.flag("night"), Variable.flag("fan")]), "night", "not fan")
   both = merge([cooling, quiet])
-  expect names(both) == ["fan", "hot", "night"]
+  expect variable_names(both) == ["fan", "hot", "night"]
   expect "{both.impossible_case(["fan"]) else panic("none was found")}"
     == "fan = false, hot = true, night = true"
 }
-
-fn over(variables: [Variable]) -> Contract { Contract(Space(variables), "true", "true") }
 
 fn expect_no_join(a: Contract, b: Contract, problem: DifferentSpaces) {
   for (first, second) in [(a, b), (b, a)] {
@@ -126,7 +108,7 @@ fn expect_no_join(a: Contract, b: Contract, problem: DifferentSpaces) {
     expect first.why_not_replace(second) fails problem
     expect first.can_replace(second) fails problem
     expect missing_part(first, [second]) fails problem
-    expect missing_part(over([]), [first, second]) fails problem
+    expect missing_part(declaring([]), [first, second]) fails problem
   }
 }
 
@@ -138,18 +120,18 @@ test "a shared name has to be declared alike" {
     Variable.flag("rail"),
   )
 
-  expect_no_join(regulator(), over([other]), :declared_differently("rail"))
+  expect_no_join(regulator(), declaring([other]), :declared_differently("rail"))
 }
 
 test "shared words keep their order, and can't be another space's variables" {
-  machine = over([Variable.words("mode", ["idle", "run"])])
+  machine = declaring([Variable.words("mode", ["idle", "run"])])
   expect_no_join(
     machine,
-    over([Variable.words("mode", ["run", "idle"])]),
+    declaring([Variable.words("mode", ["run", "idle"])]),
     :declared_differently("mode"),
   )
-  expect_no_join(machine, over([Variable.flag("idle")]), :word_and_variable("idle"))
-  expect names(compose([machine, over([Variable.words("next", ["run", "idle"])])]))
+  expect_no_join(machine, declaring([Variable.flag("idle")]), :word_and_variable("idle"))
+  expect variable_names(compose([machine, declaring([Variable.words("next", ["run", "idle"])])]))
     == ["mode", "next"]
 }
 
@@ -158,30 +140,23 @@ fn digits(prefix: Str, count: Size) -> List<Variable> {
 }
 
 test "a joint space with too many cases is refused, though a bad name is reported first" {
-  expect_no_join(over(digits("a", 5)), over(digits("b", 4)), :too_many_cases(100_000_000))
+  expect_no_join(declaring(digits("a", 5)), declaring(digits("b", 4)), :too_many_cases(100_000_000))
 
   // This many cases wouldn't fit in 64 bits.
-  expect compose(digits("a", 30).map(digit => over([digit]))) fails DifferentSpaces.too_many_cases(
-    100_000_000
-  )
+  expect compose(digits("a", 30)
+    .map(digit => declaring([digit]))) fails DifferentSpaces.too_many_cases(100_000_000)
 
-  ours = over(digits("a", 5) + [Variable.words("z", ["idle"])])
+  ours = declaring(digits("a", 5) + [Variable.words("z", ["idle"])])
   idle = Variable.flag("idle")
-  expect_no_join(ours, over(digits("b", 4) + [idle]), :word_and_variable("idle"))
-  expect_no_join(ours, over([idle, Variable.flag("z")]), :declared_differently("z"))
+  expect_no_join(ours, declaring(digits("b", 4) + [idle]), :word_and_variable("idle"))
+  expect_no_join(ours, declaring([idle, Variable.flag("z")]), :declared_differently("z"))
 }
-
-fn fifties(first: Str, second: Str) -> Space {
-  Space([Variable.range(first, 0, 49), Variable.range(second, 0, 49)])
-}
-
-fn stage() -> Contract { Contract(fifties("x", "y"), "x <= 48", "y == x + 1") }
 
 test "renaming applies all its pairs at once, and keeps each variable's place" {
   expect stage().renamed([("x", "y"), ("y", "x")])
-    == Contract(fifties("y", "x"), "y <= 48", "x == y + 1")
+    == Contract(ranges(["y", "x"], high: 49), "y <= 48", "x == y + 1")
   expect stage().renamed([("x", "y"), ("y", "a")])
-    == Contract(fifties("y", "a"), "y <= 48", "a == y + 1")
+    == Contract(ranges(["y", "a"], high: 49), "y <= 48", "a == y + 1")
   expect stage().renamed([]) == stage() and stage().renamed([("x", "x")]) == stage()
 }
 
@@ -201,7 +176,7 @@ test "a new name has to be one that a space would accept" {
 }
 
 test "a word can't be renamed, or be a new name" {
-  machine = over([Variable.words("mode", ["idle", "run"]), steady()])
+  machine = declaring([Variable.words("mode", ["idle", "run"]), steady()])
   expect machine.renamed([("idle", "off")]) fails UnknownVariable { name: "idle" }
   expect machine.renamed([(each("mode", "steady"), "idle")]) fails SpaceError.repeated_name("idle")
 }
@@ -215,11 +190,12 @@ test "a finished subsystem sheds its inner variables" {
 
 test "a hidden name is free again, and so are its words" {
   summary = compose([regulator(), oscillator()]).hiding(["rail"])
-  expect names(compose([summary, over([Variable.flag("rail")])])) == ["rail", "steady", "supply"]
+  expect variable_names(compose([summary, declaring([Variable.flag("rail")])]))
+    == ["rail", "steady", "supply"]
   expect not summary.can_replace(regulator())
 
-  machine = over([Variable.words("mode", ["idle", "run"]), steady()])
-  expect names(machine.hiding(["mode"]).renamed([("steady", "idle")])) == ["idle"]
+  machine = declaring([Variable.words("mode", ["idle", "run"]), steady()])
+  expect variable_names(machine.hiding(["mode"]).renamed([("steady", "idle")])) == ["idle"]
 }
 
 test "hidden names have to be known, and can come in any order and more than once" {
@@ -246,18 +222,14 @@ test "one part can be used thirty times" {
     chain = compose([chain.renamed([("y", "m")]), stage().renamed([("x", "m")])]).hiding(["m"])
   }
 
-  expect chain == Contract(fifties("x", "y"), "x <= 19", "y == x + 30")
-}
-
-fn tens(first: Str, second: Str) -> Space {
-  Space([Variable.range(first, 0, 9), Variable.range(second, 0, 9)])
+  expect chain == Contract(ranges(["x", "y"], high: 49), "x <= 19", "y == x + 30")
 }
 
 test "a summary allows for whatever a part with some freedom may do" {
-  loose = Contract(tens("x", "m"), "true", "x <= m <= x + 1")
-  follower = Contract(tens("m", "y"), "m <= 5", "y == m")
+  loose = Contract(ranges(["x", "m"], high: 9), "true", "x <= m <= x + 1")
+  follower = Contract(ranges(["m", "y"], high: 9), "m <= 5", "y == m")
   summary = compose([loose, follower]).hiding(["m"])
-  expect summary == Contract(tens("x", "y"), "x <= 4", "x <= y <= x + 1")
+  expect summary == Contract(ranges(["x", "y"], high: 9), "x <= 4", "x <= y <= x + 1")
 
   nothing = summary.hiding(["x", "y"])
   expect nothing.space.variables().is_empty() and nothing.assumption() == "false"

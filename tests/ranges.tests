@@ -1,10 +1,7 @@
 // Ranges that are written wrongly, and conditions that only look as if they were.
 
-import contracts { Contract, InvalidCondition, Space, Variable }
-
-fn board() -> Space {
-  Space([Variable.range("supply", 0, 15), Variable.range("rail", 0, 7)])
-}
+import contracts { Contract, InvalidCondition }
+import ./helpers { regulator }
 
 test "a range with a dash, or with both bounds on one side, is refused" {
   (text, column) = each(
@@ -17,7 +14,7 @@ test "a range with a dash, or with both bounds on one side, is refused" {
   )
 
   (assume, promise) = each((text, "true"), ("true", text))
-  expect Contract(board(), assume, promise) fails InvalidCondition {
+  expect Contract(regulator().space, assume, promise) fails InvalidCondition {
     condition: text,
     line: 1,
     column,
@@ -34,5 +31,5 @@ test "other arithmetic and comparisons of plain numbers are accepted" {
     ("1 < 2", "true"),
   )
 
-  expect Contract(board(), text, "true") == Contract(board(), meaning, "true")
+  expect Contract(regulator().space, text, "true") == Contract(regulator().space, meaning, "true")
 }

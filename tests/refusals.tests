@@ -1,12 +1,7 @@
 // Refusals in which several variables are to blame at once.
 
 import contracts { Contract, Fault, Refusal, Space, Variable }
-
-fn flags(names: [Str]) -> Space { Space(names.map(name => Variable.flag(name))) }
-
-fn refusal(candidate: Contract, original: Contract) -> Refusal {
-  candidate.why_not_replace(original) else panic("it was accepted")
-}
+import ./helpers { flags, refusal }
 
 test "a refusal names one of two dropped promises" {
   space = Space([Variable.range("supply", 0, 15), Variable.flag("left"), Variable.flag("right")])
