@@ -3,10 +3,7 @@
 // cases, and takes about a minute.
 
 import contracts { Contract, Space, Variable, compose, merge, missing_part }
-
-fn check(what: Str, is_right: Bool) {
-  if not is_right { panic("this doesn't hold: {what}") }
-}
+import ./checks { check }
 
 fn main() {
   count = match Env.args() {

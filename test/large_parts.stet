@@ -3,10 +3,7 @@
 // which is 8, reaches the limit on cases.
 
 import contracts { Contract, Space, Variable, compose, merge, missing_part }
-
-fn check(what: Str, is_right: Bool) {
-  if not is_right { panic("this doesn't hold: {what}") }
-}
+import ./checks { check }
 
 fn digits(names: [Str]) -> Space { Space(names.map(name => Variable.range(name, 0, 9))) }
 
