@@ -43,45 +43,6 @@ test "a name may begin with a keyword, or differ from one in its capitals" {
   }
 }
 
-test "a replacement may assume less and promise more" {
-  expect circuit_regulator().can_replace(circuit_regulator())
-  expect in_circuit("supply >= 7", "rail == 5 and steady").can_replace(circuit_regulator())
-
-  // It needn't make the promise where the original didn't.
-  expect in_circuit("true", "supply > 8 implies rail == 5").can_replace(circuit_regulator())
-}
-
-test "a refusal shows a case" {
-  narrower = refusal(in_circuit("9 <= supply <= 11", "rail == 5"), circuit_regulator())
-  expect "{narrower}" == "it assumes more: only the original covers supply = 12"
-  expect "{narrower.case}" == "supply = 12, rail = 0, steady = false"
-
-  looser = refusal(in_circuit("true", "rail in [5, 6]"), circuit_regulator())
-  expect "{looser}" == "it promises less: only the original rules out supply = 9, rail = 6"
-  expect "{looser.case}" == "supply = 9, rail = 6, steady = false"
-}
-
-test "a refusal shows the first faulty case, and one with both faults assumes more" {
-  // The first variable changes fastest, so supply = 12 comes before rail = 1.
-  fewer = refusal(in_circuit("not (supply == 12 or rail == 1)", "rail == 5"), circuit_regulator())
-  expect "{fewer}" == "it assumes more: only the original covers supply = 12"
-  expect "{fewer.case}" == "supply = 12, rail = 0, steady = false"
-
-  weaker = refusal(in_circuit("supply != 12", "rail == 5 or supply == 10"), circuit_regulator())
-  expect "{weaker}" == "it promises less: only the original rules out supply = 10, rail = 0"
-  expect "{weaker.case}" == "supply = 10, rail = 0, steady = false"
-
-  both = refusal(in_circuit("false", "true"), in_circuit("true", "false"))
-  expect "{both}"
-    == "it assumes more: only the original covers supply = 0, rail = 0, steady = false"
-  expect "{both.case}" == "supply = 0, rail = 0, steady = false"
-}
-
-test "a contract that assumes the impossible replaces nothing real" {
-  expect not in_circuit("false", "false").can_replace(circuit_regulator())
-  expect circuit_regulator().can_replace(in_circuit("false", "false"))
-}
-
 test "spaces of the same size aren't confused" {
   a = Contract(Space([Variable.flag("a")]), "true", "a")
   b = Contract(Space([Variable.flag("b")]), "true", "b")

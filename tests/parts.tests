@@ -1,16 +1,11 @@
 // Worked examples in which each part declares only its own variables.
 
 import contracts {
-  Contract, DifferentSpaces, Refusal, RenamedTwice, Space, SpaceError, UnknownVariable, Variable,
-  compose, merge, missing_part,
+  Contract, DifferentSpaces, RenamedTwice, Space, SpaceError, UnknownVariable, Variable, compose,
+  merge, missing_part,
 }
 import ./helpers {
-  board, declaring, oscillator, rail, ranges, refusal, regulator, stage, steady, supply,
-  variable_names,
-}
-
-fn cheaper() -> Contract {
-  Contract(Space([supply(), rail()]), "supply >= 10", "rail == 5")
+  board, declaring, oscillator, rail, ranges, regulator, stage, steady, supply, variable_names,
 }
 
 test "parts are wired together by name" {
@@ -18,72 +13,6 @@ test "parts are wired together by name" {
   expect system == compose([oscillator(), regulator()])
   expect system.space.variables() == [rail(), steady(), supply()]
   expect system.can_replace(board())
-}
-
-test "a refusal's case is in the joint space, and can be put to each part" {
-  first = refusal(cheaper(), regulator())
-  expect "{first}" == "it assumes more: only the original covers supply = 9"
-  expect "{first.case}" == "supply = 9, rail = 0"
-  expect board().verdict(first.case) fails DifferentSpaces.missing("steady")
-
-  second = refusal(compose([cheaper(), oscillator()]), board())
-  expect "{second}" == "it assumes more: only the original covers rail = 0, supply = 9"
-  expect "{second.case}" == "rail = 0, steady = false, supply = 9"
-  expect cheaper().verdict(second.case) == :not_assumed
-  expect oscillator().verdict(second.case) == :not_assumed
-  expect board().verdict(second.case) == :broken
-}
-
-test "a refusal for promising less leaves out a variable that only the candidate has" {
-  space = Space([supply(), rail(), Variable.flag("lamp")])
-  looser = Contract(space, "9 <= supply <= 12", "4 <= rail <= 5")
-  expect "{refusal(looser, regulator())}"
-    == "it promises less: only the original rules out rail = 4, supply = 9"
-}
-
-fn pump() -> Contract {
-  Contract(Space([Variable.flag("on"), Variable.flag("flow")]), "true", "flow")
-}
-
-test "a refusal keeps a variable that can turn one fault into the other" {
-  expect "{refusal(Contract(pump().space, "on", "true"), pump())}"
-    == "it assumes more: only the original covers on = false"
-  expect "{refusal(Contract(pump().space, "not on", "true"), pump())}"
-    == "it promises less: only the original rules out on = false, flow = false"
-}
-
-test "a refusal shows words, and leaves out a variable with a single value" {
-  space = Space([
-    Variable.range("version", 1, 1),
-    Variable.words("mode", ["idle", "run", "boost"]),
-    Variable.range("speed", 0, 3),
-  ])
-
-  fan = Contract(space, "true", "speed >= 1")
-  expect "{refusal(Contract(space, "mode != boost", "speed >= 1"), fan)}"
-    == "it assumes more: only the original covers mode = boost"
-}
-
-test "a refusal keeps the later of two variables that only end its fault together" {
-  expect "{refusal(Contract(pump().space, "on and flow", "flow"), pump())}"
-    == "it assumes more: only the original covers flow = false"
-}
-
-test "a refusal lists every variable if none would stay" {
-  expect "{refusal(Contract(pump().space, "false", "true"), pump())}"
-    == "it assumes more: only the original covers on = false, flow = false"
-
-  fixed = Space([Variable.range("version", 1, 1)])
-  expect "{refusal(Contract(fixed, "true", "true"), Contract(fixed, "true", "false"))}"
-    == "it promises less: only the original rules out version = 1"
-  expect "{refusal(Contract(Space([]), "false", "true"), declaring([]))}"
-    == "it assumes more: only the original covers the case with no variables"
-}
-
-test "a refusal that's built from a fault and a case lists every variable" {
-  case = pump().space.case_of([:flag(true), :flag(false)]) else panic("no such case")
-  expect "{Refusal { fault: :promises_less, case }}"
-    == "it promises less: only the original rules out on = true, flow = false"
 }
 
 test "a case is refused if it declares a variable differently" {

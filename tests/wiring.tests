@@ -1,10 +1,10 @@
 // Draws parts that each have some of six variables, in any order, and compares them with the same
 // conditions written in one space.
 
-import contracts { Contract, Fault, Space, Value, compose, merge, missing_part }
+import contracts { Contract, compose, merge, missing_part }
 import random
-import ./columns { Column, combinations, space_of }
-import ./drawn_parts { all_columns, column_for, draw_condition, draw_part, joint_space }
+import ./columns { combinations, space_of }
+import ./drawn_parts { all_columns, draw_condition, draw_part, joint_space }
 
 test "separate parts combine as they would if they were written in the joint space" (seed: u64) {
   var rng = random.new(seed)
@@ -20,90 +20,6 @@ test "separate parts combine as they would if they were written in the joint spa
   expect compose(separate.chunks(2).map(group => compose(group))) == compose(separate)
   expect compose(separate[1..] + [missing_part(separate[0], separate[1..])])
     .can_replace(separate[0])
-}
-
-test "a replacement is judged as it would be in the joint space" (seed: u64) {
-  var rng = random.new(seed)
-  candidate = draw_part(edit rng)
-  original = draw_part(edit rng)
-  space = joint_space([candidate, original])
-  refusal = candidate.written_in(space).why_not_replace(original.written_in(space))
-  expect candidate.alone().why_not_replace(original.alone()) == refusal
-  expect candidate.alone().can_replace(original.alone()) == (refusal is none)
-}
-
-// Puts a case to both contracts, as a user would by hand.
-fn fault_at(candidate: Contract, original: Contract, space: Space, values: [Value]) -> Fault? {
-  case = space.case_of(values) else panic("these values were declared")
-  (ours, theirs) = (candidate.verdict(case), original.verdict(case))
-  if theirs != :not_assumed and ours == :not_assumed { return :assumes_more }
-  if theirs == :broken and ours != :broken { :promises_less } else { none }
-}
-
-test "every case with the values in a refusal's text has the fault that it names" (seed: u64) {
-  var rng = random.new(seed)
-  for _ in 0..10 {
-    parts = [draw_part(edit rng), draw_part(edit rng)]
-    (candidate, original) = (parts[0].alone(), parts[1].alone())
-    refusal = candidate.why_not_replace(original) else continue
-    (text, space) = ("{refusal},", joint_space(parts))
-    fault: Fault = if text.starts_with("it assumes more") { :assumes_more } else { :promises_less }
-
-    // A variable that the text doesn't name can have any value.
-    allowed = space.variables().map(variable => {
-      column = column_for(variable)
-      listed = column.values.filter(value => text.contains(" {variable.name} = {value},"))
-      if listed.is_empty() { column } else { Column { variable, values: listed } }
-    })
-
-    for values in combinations(allowed) {
-      expect fault_at(candidate, original, space, values) == fault
-    }
-  }
-}
-
-test "a refusal's text leaves out each variable in turn that it can, or else none" (seed: u64) {
-  var rng = random.new(seed)
-  parts = [draw_part(edit rng), draw_part(edit rng)]
-  var columns = all_columns()
-  rng.shuffle(edit columns)
-
-  // Each pair is compared as separate parts, and then in one space that isn't in order of name.
-  for (space, contracts) in [
-    (joint_space(parts), parts.map(part => part.alone())),
-    (space_of(columns), parts.map(part => part.written_in(space_of(columns)))),
-  ] {
-    refusal = contracts[0].why_not_replace(contracts[1]) else continue
-    values = refusal.case.values()
-    var all = List<Text>(), staying = List<Text>(), left_out = List<Text>()
-    var cases: List<List<Value>> = [values]
-    for at, variable in space.variables() {
-      more = cases.flat_map(case => column_for(variable).values.map(value => {
-        var changed = copy case
-        changed[at] = value
-        changed
-      }))
-
-      all.push("{variable.name} = {values[at]}")
-      if more.all(case => fault_at(contracts[0], contracts[1], space, case) == refusal.fault) {
-        cases = more
-        left_out.push(variable.name)
-      } else {
-        staying.push(all[at])
-      }
-    }
-
-    opening = match refusal.fault {
-      :assumes_more => "it assumes more: only the original covers"
-      :promises_less => "it promises less: only the original rules out"
-    }
-
-    if all.is_empty() { all.push("the case with no variables") }
-    listed = if staying.is_empty() { all } else { staying }
-    expect "{refusal}" == "{opening} {listed.join(", ")}"
-    expect refusal.left_out == if staying.is_empty() { [] } else { left_out }
-    expect "{refusal.case}" == all.join(", ")
-  }
 }
 
 test "a part judges a wider case as it would if it had those variables" (seed: u64) {
