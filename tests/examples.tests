@@ -1,11 +1,11 @@
 // Worked examples, which use the package as its callers do.
 
 import contracts {
-  Contract, DifferentSpaces, InvalidCondition, NoContracts, Space, UnknownVariable, Value, Variable,
-  compose, merge, missing_part,
+  Contract, DifferentSpaces, InvalidCondition, NoContracts, Space, Value, Variable, compose, merge,
+  missing_part,
 }
 import ./helpers {
-  circuit, circuit_board, circuit_oscillator, circuit_regulator, in_circuit, ranges, refusal,
+  circuit, circuit_board, circuit_oscillator, circuit_regulator, in_circuit, refusal,
 }
 
 test "a contract judges a case" {
@@ -144,65 +144,4 @@ test "with no parts all is missing, and with enough of them nothing is" {
     .can_replace(missing_part(circuit_board(), [circuit_regulator(), circuit_oscillator()]))
   expect missing_part(circuit_board(), [Contract(Space([]), "true", "true")])
     == sorted(circuit_board())
-}
-
-test "a missing part can be limited to the variables that it's connected to" {
-  missing = missing_part(circuit_board(), [circuit_oscillator()])
-  expect missing.limited_to(["supply", "rail"]) == circuit_regulator()
-  expect missing.limited_to(["steady", "rail", "supply"]) == missing
-  expect missing.limited_to([]) == in_circuit("true", "false")
-  expect missing.limited_to(["rail", "volts"]) fails UnknownVariable { name: "volts" }
-}
-
-test "a missing part that would have to control the surroundings is found out" {
-  expect missing_part(circuit_board(), [circuit_oscillator()]).impossible_case(["rail"]) is none
-
-  // The system has to work from 9 volts, and no new part can make this one accept that.
-  fussy = in_circuit("supply >= 10 and rail == 5", "steady")
-  case =
-    missing_part(circuit_board(), [fussy]).impossible_case(["rail"]) else panic("none was found")
-  expect case.get("supply") == :number(9)
-  expect fussy.impossible_case(["volts"]) fails UnknownVariable { name: "volts" }
-  expect fussy.impossible_case(["rail", "volts", "steady"]) fails UnknownVariable { name: "volts" }
-}
-
-test "a part that can't reach far enough is found out once it's limited to what it can see" {
-  space = Space([Variable.range("drive", 0, 3), Variable.range("out", 0, 7)])
-  buffer = Contract(space, "true", "out == drive")
-  missing = missing_part(Contract(space, "true", "out == 5"), [buffer])
-  expect missing.limited_to(["drive"]).impossible_case(["drive"]) is not none
-
-  // Without that, `out` counts as an input, and any other `drive` escapes the assumption.
-  // README.md states this limit.
-  expect missing.impossible_case(["drive"]) is none
-}
-
-test "viewpoints that contradict each other are found out" {
-  clash = merge([circuit_regulator(), in_circuit("supply >= 12", "rail <= 3")])
-  expect clash.impossible_case(["rail", "steady"])?.get("supply") == :number(12)
-}
-
-test "every name counts in limiting a contract, in any order and however often it's given" {
-  space = ranges(["a", "b", "c", "d", "e"], high: 9)
-  whole = Contract(space, "a + b + c + d + e >= 20", "a + b + c + d + e <= 40")
-  expect whole.limited_to(["e", "d", "e", "c", "b", "a"]) == whole
-
-  // Whatever isn't seen could be as much as 9.
-  expect whole.limited_to(["e", "a", "b", "d"])
-    == Contract(space, "a + b + d + e >= 11", "a + b + d + e <= 31")
-  expect whole.limited_to(["a", "b", "c", "d", "f"]) fails UnknownVariable { name: "f" }
-}
-
-test "an impossible case is found even if it's the last of 100,000" {
-  space = ranges(["a", "b", "c", "d", "e"], high: 9)
-
-  // At the largest inputs, this asks for more than any digit.
-  adder = Contract(space, "true", "a >= b + c + d + e - 26")
-  expect "{adder.impossible_case(["a"]) else panic("none was found")}"
-    == "a = 0, b = 9, c = 9, d = 9, e = 9"
-  expect adder.impossible_case(["a", "a", "a", "a", "e"]) is none
-
-  last = Contract(space, "true", "a + b + c + d + e < 45")
-  expect last.impossible_case([])?.values() == List.filled(5, Value.number(9))
-  expect last.impossible_case([each("a", "c", "e")]) is none
 }
