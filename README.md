@@ -243,7 +243,7 @@ the same conditions written in one space.
 ## What's only tested
 - That a condition is read as the table above says, and that its comparisons and logic are worked
   out rightly. tests/conditions.tests compares drawn conditions with meanings that are worked out
-  another way, and tests/shapes.tests does so with many variables and long lists of values.
+  another way, and tests/reading.tests does so with many variables and long lists of values.
 - That a good condition is accepted and a bad one refused, and the line and column of a mistake.
   The proof about overflow would allow refusing too much, so tests try both sides of that limit.
 - That `Variable.words` and the like keep the values that they're given, and which names are allowed.

@@ -1,4 +1,9 @@
-import contracts { Contract, Space, Variable, Verdict, merge }
+// Putting a contract into words.
+
+import contracts { Contract, Space, Value, Variable, Verdict, merge }
+import random
+import ./columns { Column, space_of }
+import ./drawn_spaces { draw_columns, draw_rows }
 
 fn plant() -> Space {
   Space([
@@ -132,4 +137,67 @@ test "ranges and a single value print briefly beside another variable" {
 test "a wire between two bytes reads back" {
   space = Space([Variable.range("x", 0, 255), Variable.range("y", 0, 255)])
   expect reads_back(Contract(space, "true", each("x == y", "x != y", "y == x + 1")))
+}
+
+test "a limited contract's wording can be read without the other variables" (seed: u64) {
+  var rng = random.new(seed)
+  columns = draw_columns(edit rng)
+  assumed = draw_rows(edit rng, columns)
+  promised = draw_rows(edit rng, columns)
+  variables = columns.map(column => column.variable)
+  kept = rng.sample(variables, max(variables.size - rng.between(1, 2), 0))
+  limited = Contract(Space(variables), assumed.spelled(), promised.spelled())
+    .limited_to(kept.map(variable => variable.name[..]))
+
+  expect Contract(Space(kept), limited.assumption(), limited.promise()) succeeds
+}
+
+// Returns a list in the text that holds five neighboring values of a number variable, if any does.
+fn list_with_a_long_run(text: Str, columns: [Column]) -> Text? {
+  for column in columns {
+    ascending =
+      column.values.filter_map(value => if value is :number(n) { n } else { none }).sorted()
+    for at, piece in text.split_text("{column.variable.name} in [").list() {
+      if at == 0 { continue }
+      members = piece.cut(']').0.split(',').map(member => member.trim().to_int())
+      var run = 0
+      for number in ascending {
+        run = if members.has(number) { run + 1 } else { 0 }
+        if run == 5 { return "{column.variable.name} in [{piece.cut(']').0}]" }
+      }
+    }
+  }
+
+  none
+}
+
+test "no printed list holds five neighbors, in a drawn space" (seed: u64) {
+  var rng = random.new(seed)
+  columns = draw_columns(edit rng)
+  space = space_of(columns)
+  contract =
+    Contract(space, draw_rows(edit rng, columns).spelled(), draw_rows(edit rng, columns).spelled())
+  expect list_with_a_long_run("{contract}", columns) == none
+}
+
+test "no printed list holds five neighbors, for any set of twelve numbers" {
+  unsorted = [30, Int.min_value(), 7, 100, -4, 8, Int.max_value(), 0, 55, 9, -20, 12]
+  (variable, numbers) = each(
+    (Variable.numbers("n", unsorted), copy unsorted[..]),
+    (Variable.range("n", -5, 6), List<Int>.filled_by(12, at => at - 5)),
+  )
+
+  column = Column { variable, values: numbers.map(number => Value.number(number)) }
+  space = Space([variable])
+  for bits in 0..(1 << 12) {
+    var condition = "false"
+    for at, number in numbers {
+      if ((bits >> at) & 1) == 1 { condition.add(" or n == {number}") }
+    }
+
+    contract = Contract(space, condition, "true")
+    text = contract.assumption()
+    expect list_with_a_long_run(text, [column]) == none
+    expect Contract(space, text, "true") == contract
+  }
 }
