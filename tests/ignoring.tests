@@ -152,3 +152,24 @@ test "an impossible case is found even if it's the last of 100,000" {
   expect last.impossible_case([])?.values() == List.filled(5, Value.number(9))
   expect last.impossible_case([each("a", "c", "e")]) is none
 }
+
+fn gearbox() -> Contract {
+  space =
+    Space([Variable.range("load", 0, 3), Variable.numbers("gear", [3, 1, 2]), Variable.flag("hot")])
+  Contract(space, "true", "load <= gear and (hot implies gear == 1)")
+}
+
+test "the first impossible case is the one that's shown" {
+  expect "{gearbox().impossible_case(["gear"]) else panic("none was found")}"
+    == "load = 2, gear = 3, hot = true"
+  expect "{gearbox().impossible_case([]) else panic("none was found")}"
+    == "load = 2, gear = 1, hot = false"
+  expect gearbox().impossible_case(["gear", "hot"]) is none
+}
+
+test "limiting keeps the strictest verdict, and hiding the weakest" {
+  expect gearbox().limited_to(["load", "gear"])
+    == Contract(gearbox().space, "true", "load <= 1 and gear == 1")
+  expect gearbox().hiding(["hot"])
+    == Contract(Space(gearbox().space.variables()[..2]), "true", "load <= gear")
+}

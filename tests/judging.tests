@@ -1,10 +1,10 @@
 // What a contract says of a case, and when two contracts are equal.
 
-import contracts { DifferentSpaces, Space, Variable }
+import contracts { Contract, DifferentSpaces, Space, Variable }
 import random
 import ./columns { space_of }
 import ./drawn_parts { all_columns, draw_part }
-import ./helpers { circuit, circuit_regulator, in_circuit, regulator, supply }
+import ./helpers { circuit, circuit_regulator, in_circuit, rail, regulator, supply }
 
 test "a contract judges a case" {
   (supply, rail, expected) = each((8, 0, "not_assumed"), (9, 5, "kept"), (12, 4, "broken"))
@@ -21,6 +21,14 @@ test "a case is refused if it declares a variable differently" {
   other = each(Variable.range("rail", 0, 5), Variable.numbers("rail", [0, 1, 2, 3, 4, 5, 6, 7]))
   case = Space([supply(), other]).case_of([:number(9), :number(5)]) else panic("no such case")
   expect regulator().verdict(case) fails DifferentSpaces.declared_differently("rail")
+}
+
+test "a contract reports the first of its own variables that a case lacks or declares differently" {
+  case = Space([Variable.range("rail", 0, 5)]).case_of([:number(5)]) else panic("no such case")
+  expect regulator().verdict(case) fails DifferentSpaces.missing("supply")
+
+  reordered = Contract(Space([rail(), supply()]), "9 <= supply <= 12", "rail == 5")
+  expect reordered.verdict(case) fails DifferentSpaces.declared_differently("rail")
 }
 
 test "a part judges a wider case as it would if it had those variables" (seed: u64) {

@@ -49,6 +49,21 @@ test "a range with a dash, or with both bounds on one side, is refused" {
   }
 }
 
+test "two plain numbers are reported after their chain's other mistakes, and before later ones" {
+  space = regulator().space
+  expect Contract(space, "supply >= 9 <= 12 < rial", "true") fails InvalidCondition {
+    problem: "'rial' isn't a variable or a value",
+    column: 21,
+    ..,
+  }
+
+  expect Contract(space, "supply >= 9 <= 12 and rial", "true") fails InvalidCondition {
+    problem: "a chain can't compare two plain numbers; write a range like '1 <= x <= 5'",
+    column: 11,
+    ..,
+  }
+}
+
 test "other arithmetic and comparisons of plain numbers are accepted" {
   (text, meaning) = each(
     ("rail in [-3, 5, 99]", "rail == 5"),

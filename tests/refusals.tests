@@ -134,6 +134,14 @@ test "a refusal that's built from a fault and a case lists every variable" {
     == "it promises less: only the original rules out on = true, flow = false"
 }
 
+test "equal refusals leave out the same variables" {
+  space = flags(["a", "b"])
+  reason = refusal(Contract(space, "b", "true"), Contract(space, "true", "true"))
+  expect "{reason}" == "it assumes more: only the original covers b = false"
+  expect reason != Refusal { fault: reason.fault, case: reason.case }
+  expect reason == Refusal { fault: reason.fault, case: reason.case, left_out: ["a"] }
+}
+
 test "the case with no variables is called that, in a refusal and by itself" {
   space = Space([])
   expect "{refusal(Contract(space, "false", "true"), Contract(space, "true", "true"))}"

@@ -99,6 +99,16 @@ test "shared words keep their order, and can't be another space's variables" {
     == ["mode", "next"]
 }
 
+test "an accepted replacement's extra variable can clash with another part's" {
+  candidate =
+    Contract(Space([supply(), rail(), Variable.flag("mode")]), "9 <= supply <= 12", "rail == 5")
+  motor =
+    Contract(Space([rail(), Variable.words("mode", ["idle", "run"])]), "rail == 5", "mode == run")
+  expect candidate.can_replace(regulator())
+  expect compose([regulator(), motor]) succeeds
+  expect compose([candidate, motor]) fails DifferentSpaces.declared_differently("mode")
+}
+
 fn digits(prefix: Str, count: Size) -> List<Variable> {
   List.filled_by(count, at => Variable.range("{prefix}{at}", 0, 9))
 }

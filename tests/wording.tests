@@ -112,6 +112,32 @@ test "a run of five is a range, on whichever side is shorter, and one of four is
   expect Contract(Space([Variable.range("n", 0, 30)]), text, "true").assumption() == text
 }
 
+test "numbers are neighbors by size, and are listed in their declared order" {
+  rates = [9600, 300, 115200, 1200, 2400, 4800, 19200, 38400, 57600, 600, 110, 230400]
+  (condition, text) = each(
+    ("baud in [600, 1200, 2400, 4800, 9600, 57600]", "(600 <= baud <= 9600 or baud == 57600)"),
+    ("baud in [300, 9600, 57600]", "baud in [9600, 300, 57600]"),
+    ("baud in [1200, 2400]", "1200 <= baud <= 2400"),
+    ("not baud in [1200, 2400]", "(baud < 1200 or baud > 2400)"),
+
+    // The values allowed have a long run, but the fewer that are ruled out have none.
+    ("baud <= 2400 or baud in [115200, 19200]", "not baud in [9600, 4800, 38400, 57600, 230400]"),
+  )
+
+  expect Contract(Space([Variable.numbers("baud", rates)]), condition, "true").assumption() == text
+}
+
+test "words never make a range, and those allowed are listed in a tie" {
+  months = ["jan", "feb", "mar", "apr", "may", "jun", "jul", "aug", "sep", "oct", "nov", "dec"]
+  (condition, text) = each(
+    ("month in [may, jan, feb, mar, apr]", "month in [jan, feb, mar, apr, may]"),
+    ("month in [jun, jul, aug, sep, oct, nov, dec]", "not month in [jan, feb, mar, apr, may]"),
+    ("month in [jul, aug, sep, oct, nov, dec]", "month in [jul, aug, sep, oct, nov, dec]"),
+  )
+
+  expect Contract(Space([Variable.words("month", months)]), condition, "true").assumption() == text
+}
+
 test "ranges of a variable with a million values print briefly" {
   condition = each(
     "100000 <= khz <= 300000 or 600000 <= khz <= 800000",
