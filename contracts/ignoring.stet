@@ -1,0 +1,146 @@
+// The calls that ignore some of a contract's variables: hiding, limiting and impossible cases.
+
+part of contracts
+
+// Returns a summary whose space lacks these variables. It says what the contract offers to
+// surroundings that can't see them. Use it on a finished subsystem, and use `limited_to` first on a
+// requirement, since a summary demands less than the original.
+pub fn Contract.hiding(self, variables: [Str]) -> Contract fails UnknownVariable {
+  claim never panics
+  claim succeeds == @space.declares(variables)
+  claim if succeeds {
+    result.space.declared() == @space.declared().filter(each => not variables.has(each.name))
+  }
+
+  claim if succeeds {
+    every summed_up in 0..result.space.case_count {
+      is_assumed = every case in 0..@space.case_count {
+        if projected(@space, result.space, case) == summed_up { @assumes(case) }
+      }
+
+      is_forbidden = every case in 0..@space.case_count {
+        if projected(@space, result.space, case) == summed_up { @forbids(case) }
+      }
+
+      result.assumes(summed_up) == is_assumed and result.forbids(summed_up) == is_forbidden
+    }
+  }
+
+  @space.check_declared(variables)
+  space = @space.without(variables)
+  projection = Projection(@space, space)
+
+  // The hidden variables could have any values, so only the weakest verdict can be relied on.
+  var weakest = List.filled(space.case_count, Verdict.broken)
+  for case, verdict in @verdicts {
+    // Each case so far meets the summary's verdict for it.
+    invariant every done in 0..case {
+      fault_of(@verdicts[done], weakest[projection.exact(done)]) is none
+    }
+
+    // And none is weaker than it has to be.
+    invariant every at, so_far in weakest {
+      so_far == :broken
+        or any done in 0..case { projection.exact(done) == at and @verdicts[done] == so_far }
+    }
+
+    at = projection.inner_case(case)
+    if fault_of(verdict, weakest[at]) is not none { weakest[at] = verdict }
+  }
+
+  Contract { space, verdicts: weakest }
+}
+
+// Says whether the contract treats two cases alike whenever they agree on these variables.
+pub spec fn Contract.mentions_only(self, variables: [Str]) -> Bool {
+  every a in 0..@space.case_count {
+    every b in 0..@space.case_count {
+      if @space.agrees_on(variables, a, b) {
+        @assumes(a) == @assumes(b) and @forbids(a) == @forbids(b)
+      }
+    }
+  }
+}
+
+// Returns the least demanding contract that can replace this one and mentions only these variables.
+// Use it on a missing part that's only connected to some of the system.
+pub fn Contract.limited_to(self, variables: [Str]) -> Contract fails UnknownVariable {
+  claim never panics
+  claim succeeds == @space.declares(variables)
+  claim if succeeds { result.refines(self) and result.mentions_only(variables) }
+  claim if succeeds {
+    every other: Contract {
+      if other.refines(self) and other.mentions_only(variables) { other.refines(result) }
+    }
+  }
+
+  @space.check_declared(variables)
+  visible = @space.axes.filter(axis => variables.has(axis.name))
+  proof spaces.firsts_compare_the_named(@space, variables, visible)
+
+  // The part can't tell cases that look alike apart, so the strictest verdict applies to them all.
+  var strictest = List.filled(@verdicts.size, Verdict.not_assumed)
+  for case, verdict in @verdicts {
+    invariant every done in 0..case {
+      fault_of(strictest[spaces.offset(visible, done)], @verdicts[done]) is none
+    }
+
+    invariant every at, so_far in strictest {
+      so_far == :not_assumed or any done in 0..case {
+        spaces.offset(visible, done) == at and @verdicts[done] == so_far
+      }
+    }
+
+    first = spaces.first_alike(visible, case)
+    if fault_of(strictest[first], verdict) is not none { strictest[first] = verdict }
+  }
+
+  verdicts = List.filled_by(@verdicts.size, case => strictest[spaces.first_alike(visible, case)])
+  Contract { space: @space, verdicts }
+}
+
+// Says whether this case is forbidden, whatever these outputs are changed to.
+pub spec fn Contract.is_impossible(self, case: Size, outputs: [Str]) -> Bool {
+  every other in 0..@space.case_count {
+    if @space.differs_only_in(outputs, other, case) { @forbids(other) }
+  }
+}
+
+// Looks for inputs to which a part that sets only these outputs has no allowed answer. Returns a
+// case that's forbidden whatever its outputs are changed to, or none if the part always has an
+// answer.
+//
+// Careful: every other variable counts as an input, and an answer that makes the assumption fail is
+// allowed. So first use `limited_to` to leave out the variables that depend on these outputs.
+pub fn Contract.impossible_case(self, outputs: [Str]) -> Case? fails UnknownVariable {
+  claim never panics
+  claim succeeds == @space.declares(outputs)
+  claim if succeeds and result is some(case) {
+    case.space == @space and @is_impossible(case.number, outputs)
+  }
+
+  claim if succeeds and result is none {
+    every case in 0..@space.case_count { not @is_impossible(case, outputs) }
+  }
+
+  @space.check_declared(outputs)
+  inputs = @space.axes.filter(axis => not outputs.has(axis.name))
+  proof spaces.firsts_compare_the_others(@space, outputs, inputs)
+
+  var has_answer = List.filled(@verdicts.size, false)
+  for case, verdict in @verdicts {
+    invariant every done in 0..case { @forbids(done) or has_answer[spaces.offset(inputs, done)] }
+    invariant every at, is_answered in has_answer {
+      not is_answered
+        or any done in 0..case { spaces.offset(inputs, done) == at and not @forbids(done) }
+    }
+
+    if verdict != :broken { has_answer[spaces.first_alike(inputs, case)] = true }
+  }
+
+  for case in 0..@verdicts.size {
+    if not has_answer[spaces.first_alike(inputs, case)] { return @space.case_at(case) }
+  }
+
+  none
+}
