@@ -15,16 +15,7 @@ pub fn Contract.can_replace(self, original: Contract) -> Bool fails DifferentSpa
     }
   }
 
-  // Calling `why_not_replace` would be slower, since it may go on to try every case again.
-  proof joining.projecting_to_itself_changes_nothing(@space)
-  if @space == original.space {
-    proof refining_is_the_same_in_any_space(self, original, @space)
-    return first_refusal(@space, self, original) is none
-  }
-
-  space = joining.union([@space, original.space])
-  proof refining_is_the_same_in_any_space(self, original, space)
-  first_refusal(space, @view_from(space), original.view_from(space)) is none
+  compare(self, original, needs_reason: false) is :accepted
 }
 
 // How a candidate falls short of the contract that it's meant to replace.
@@ -117,39 +108,57 @@ pub fn Contract.why_not_replace(self, original: Contract) -> Refusal? fails Diff
     }
   }
 
-  proof joining.projecting_to_itself_changes_nothing(@space)
-  if @space == original.space {
-    proof refining_is_the_same_in_any_space(self, original, @space)
-    refusal = try first_refusal(@space, self, original)
-    proof tables_show_the_same_faults(refusal, self, original, self, original)
-    return shortened(refusal, self, original)
-  }
-
-  space = joining.union([@space, original.space])
-  proof refining_is_the_same_in_any_space(self, original, space)
-  (ours, theirs) = (@view_from(space), original.view_from(space))
-  refusal = try first_refusal(space, ours, theirs)
-  proof tables_show_the_same_faults(refusal, self, original, ours, theirs)
-  shortened(refusal, ours, theirs)
+  :refused(refusal) = compare(self, original, needs_reason: true) else return none
+  refusal
 }
 
-fn first_refusal<T: Table>(space: Space, candidate: T, original: T) -> Refusal? {
-  proved require fills(candidate, space), fills(original, space)
-  claim never panics
-  claim if result is some(refusal) {
-    case = refusal.case.number
-    refusal.case.space == space
-      and fault_of(candidate.exact(case), original.exact(case)) == refusal.fault
+// A refusal is only built if it's asked for, since shortening it may try every case again.
+type Outcome = accepted | refused(Refusal?)
+
+// Reads two contracts directly if they're in one space, or else through views of their joint space.
+fn compare(candidate: Contract, original: Contract, needs_reason: Bool) -> Outcome
+    fails DifferentSpaces {
+  proof joining.projecting_to_itself_changes_nothing(candidate.space)
+  if candidate.space == original.space {
+    proof refining_is_the_same_in_any_space(candidate, original, candidate.space)
+    proof tables_show_the_same_faults(candidate.space, candidate, original, candidate, original)
+    return compare_tables(candidate.space, candidate, original, needs_reason)
   }
 
-  claim every case in 0..(result?.case.number else space.case_count) {
+  space = joining.union([candidate.space, original.space])
+  proof refining_is_the_same_in_any_space(candidate, original, space)
+  (ours, theirs) = (candidate.view_from(space), original.view_from(space))
+  proof tables_show_the_same_faults(space, candidate, original, ours, theirs)
+  compare_tables(space, ours, theirs, needs_reason)
+}
+
+fn compare_tables<T: Table>(
+  space: Space,
+  candidate: T,
+  original: T,
+  needs_reason: Bool,
+) -> Outcome {
+  proved require fills(candidate, space), fills(original, space)
+
+  (case, fault) = first_fault(space, candidate, original) else return :accepted
+  if not needs_reason { return :refused(none) }
+  :refused(shortened(Refusal { fault, case: space.case_at(case) }, candidate, original))
+}
+
+// Returns the number of the first case that has a fault, and that fault.
+fn first_fault<T: Table>(space: Space, candidate: T, original: T) -> (Size, Fault)? {
+  proved require fills(candidate, space), fills(original, space)
+  claim never panics
+  claim if result is some((case, fault)) {
+    case < space.case_count and fault_of(candidate.exact(case), original.exact(case)) == fault
+  }
+
+  claim every case in 0..(result?.0 else space.case_count) {
     fault_of(candidate.exact(case), original.exact(case)) is none
   }
 
   for case in 0..space.case_count {
-    if fault_of(candidate.at(case), original.at(case)) is some(fault) {
-      return Refusal { fault, case: space.case_at(case) }
-    }
+    if fault_of(candidate.at(case), original.at(case)) is some(fault) { return (case, fault) }
   }
 
   none

@@ -30,15 +30,30 @@ proof fn refining_is_the_same_in_any_space(a: Contract, b: Contract, joint: Spac
 
 // Two tables have a fault in a case exactly when the contracts that they show do.
 proof fn tables_show_the_same_faults<T: Table>(
-  refusal: Refusal,
+  space: Space,
   candidate: Contract,
   original: Contract,
   ours: T,
   theirs: T,
 ) {
-  require shows(ours, candidate, refusal.case.space), shows(theirs, original, refusal.case.space)
-  claim every case in 0..refusal.case.space.case_count {
-    is_faulty(refusal, case, ours, theirs)
-      == candidate.has_fault(original, refusal.fault, refusal.case.space, case)
+  require shows(ours, candidate, space), shows(theirs, original, space)
+  claim every fault: Fault {
+    every case in 0..space.case_count {
+      (fault_of(ours.exact(case), theirs.exact(case)) == fault)
+        == candidate.has_fault(original, fault, space, case)
+    }
+  }
+
+  claim every refusal: Refusal {
+    every at in 0..space.axes.size {
+      if refusal.case.space == space {
+        can_leave_out(refusal, at, refusal.left_out, ours, theirs)
+          == every case in 0..space.case_count {
+            if refusal.case.varies_up_to(at, refusal.left_out, case) {
+              candidate.has_fault(original, refusal.fault, space, case)
+            }
+          }
+      }
+    }
   }
 }
