@@ -28,40 +28,7 @@ pub fn compose(parts: [Contract]) -> Contract fails NoContracts | DifferentSpace
   }
 
   first = parts.first() else fail NoContracts {}
-  proof joining.projecting_to_itself_changes_nothing(first.space)
-  if are_in(first.space, parts) { return composed(first.space, parts) }
-  space = joining.union(parts.map(part => part.space))
-  composed(space, views_from(space, parts))
-}
-
-fn composed<T: Table>(space: Space, parts: [T]) -> Contract {
-  proved require every part in parts { fills(part, space) }
-  claim never panics
-  claim result.space == space
-    and every case in 0..space.case_count { is_composed(result.verdicts[case], parts, case) }
-
-  verdicts = List<Verdict>.filled_by(space.case_count, case => composed_verdict(parts, case))
-  Contract { space, verdicts }
-}
-
-spec fn is_composed<T: Table>(verdict: Verdict, parts: [T], case: Int) -> Bool {
-  (verdict == :broken) == (any part in parts { part.exact(case) == :broken })
-    and (verdict == :kept) == every part in parts { part.exact(case) == :kept }
-}
-
-fn composed_verdict<T: Table>(parts: [T], case: Size) -> Verdict {
-  proved require every part in parts { part.has_case(case) }
-  claim never panics
-  claim is_composed(result, parts, case)
-
-  var whole = Verdict.kept
-  for part in parts {
-    verdict = part.at(case)
-    if verdict == :broken { return :broken }
-    if verdict == :not_assumed { whole = :not_assumed }
-  }
-
-  whole
+  combined(:compose, first, parts[1..])
 }
 
 // Returns one contract for a part that has to meet all of these. Each viewpoint stays binding
@@ -79,31 +46,7 @@ pub fn merge(viewpoints: [Contract]) -> Contract fails NoContracts | DifferentSp
   }
 
   first = viewpoints.first() else fail NoContracts {}
-  proof joining.projecting_to_itself_changes_nothing(first.space)
-  if are_in(first.space, viewpoints) { return merged(first.space, viewpoints) }
-  space = joining.union(viewpoints.map(viewpoint => viewpoint.space))
-  merged(space, views_from(space, viewpoints))
-}
-
-fn merged<T: Table>(space: Space, viewpoints: [T]) -> Contract {
-  proved require every viewpoint in viewpoints { fills(viewpoint, space) }
-  claim never panics
-  claim result.space == space and every case in 0..space.case_count {
-    result.forbids(case) == (any viewpoint in viewpoints { viewpoint.exact(case) == :broken })
-      and result.assumes(case)
-        == any viewpoint in viewpoints { viewpoint.exact(case) != :not_assumed }
-  }
-
-  verdicts = List<Verdict>.filled_by(space.case_count, case => {
-    if viewpoints.any(viewpoint => viewpoint.at(case) == :broken) { return :broken }
-    if viewpoints.any(viewpoint => viewpoint.at(case) == :kept) { :kept } else { :not_assumed }
-  })
-
-  Contract { space, verdicts }
-}
-
-fn are_in(space: Space, contracts: [Contract]) -> Bool {
-  contracts.all(contract => contract.space == space)
+  combined(:merge, first, viewpoints[1..])
 }
 
 // Returns the least demanding contract for one more part, such that it and the existing parts meet
@@ -124,29 +67,107 @@ pub fn missing_part(system: Contract, existing: [Contract]) -> Contract fails Di
     }
   }
 
-  proof joining.projecting_to_itself_changes_nothing(system.space)
-  if are_in(system.space, existing) { return quotient(system.space, system, existing) }
-  space = joining.union([system.space] + existing.map(part => part.space))
-  quotient(space, system.view_from(space), views_from(space, existing))
+  combined(:divide, system, existing)
 }
 
-fn quotient<T: Table>(space: Space, system: T, existing: [T]) -> Contract {
-  proved require fills(system, space), every part in existing { fills(part, space) }
+// Each of these takes a first contract and some others. To divide, the first is the system's.
+type Operation = compose | merge | divide
+
+// Reads the contracts directly if they're in one space, or else through views of their joint space.
+fn combined(operation: Operation, first: Contract, others: [Contract]) -> Contract
+    fails DifferentSpaces {
+  spec given = [first.space] + spaces_of(others)
+
   claim never panics
-  claim result.space == space and every case in 0..space.case_count {
-    is_needed = system.exact(case) != :not_assumed
-      and every part in existing { part.exact(case) != :broken }
-    lets_a_part_down = any part in existing { part.exact(case) == :not_assumed }
-    result.assumes(case) == is_needed
-      and result.forbids(case)
-        == (is_needed and (system.exact(case) == :broken or lets_a_part_down))
+  claim succeeds == can_join(given)
+  claim if succeeds { is_joint(result.space, given) }
+  claim if succeeds {
+    space = result.space
+    every case in 0..space.case_count {
+      operation.gives(
+        result.verdicts[case],
+        first.verdict_in(space, case),
+        others.map(other => other.verdict_in(space, case)),
+      )
+    }
   }
 
-  verdicts = List<Verdict>.filled_by(space.case_count, case => {
-    missing_verdict(system.at(case), composed_verdict(existing, case))
-  })
+  proof joining.projecting_to_itself_changes_nothing(first.space)
+  if others.all(other => other.space == first.space) {
+    return combined_tables(operation, first.space, first, others)
+  }
+
+  space = joining.union([first.space] + others.map(other => other.space))
+  combined_tables(operation, space, first.view_from(space), views_from(space, others))
+}
+
+fn combined_tables<T: Table>(
+  operation: Operation,
+  space: Space,
+  first: T,
+  others: [T],
+) -> Contract {
+  proved require fills(first, space), every other in others { fills(other, space) }
+  claim never panics
+  claim result.space == space and every case in 0..space.case_count {
+    operation.gives(
+      result.verdicts[case],
+      first.exact(case),
+      others.map(other => other.exact(case)),
+    )
+  }
+
+  count = space.case_count
+  verdicts: List<Verdict> = match operation {
+    :compose => List.filled_by(count, case => composed_verdict(first.at(case), others, case))
+    :merge => List.filled_by(count, case => merged_verdict(first.at(case), others, case))
+    :divide => List.filled_by(count, case => {
+      missing_verdict(first.at(case), composed_verdict(:kept, others, case))
+    })
+  }
 
   Contract { space, verdicts }
+}
+
+// Says whether this is the operation's verdict on a case, given the first contract's.
+spec fn Operation.gives(self, verdict: Verdict, first: Verdict, others: [Verdict]) -> Bool {
+  is_any_broken = any other in others { other == :broken }
+  is_any_assumed = any other in others { other != :not_assumed }
+  are_all_assumed = every other in others { other != :not_assumed }
+  (is_assumed, is_forbidden) = (verdict != :not_assumed, verdict == :broken)
+  match self {
+    :compose => is_forbidden == (first == :broken or is_any_broken)
+      and is_assumed == (is_forbidden or (first != :not_assumed and are_all_assumed))
+    :merge => is_forbidden == (first == :broken or is_any_broken)
+      and is_assumed == (first != :not_assumed or is_any_assumed)
+    :divide => is_assumed == (first != :not_assumed and not is_any_broken)
+      and is_forbidden == (is_assumed and (first == :broken or not are_all_assumed))
+  }
+}
+
+fn composed_verdict<T: Table>(first: Verdict, others: [T], case: Size) -> Verdict {
+  proved require every other in others { other.has_case(case) }
+  claim never panics
+  claim Operation.compose.gives(result, first, others.map(other => other.exact(case)))
+
+  if first == :broken { return :broken }
+  var whole = first
+  for other in others {
+    verdict = other.at(case)
+    if verdict == :broken { return :broken }
+    if verdict == :not_assumed { whole = :not_assumed }
+  }
+
+  whole
+}
+
+fn merged_verdict<T: Table>(first: Verdict, others: [T], case: Size) -> Verdict {
+  proved require every other in others { other.has_case(case) }
+  claim never panics
+  claim Operation.merge.gives(result, first, others.map(other => other.exact(case)))
+
+  if first == :broken or others.any(other => other.at(case) == :broken) { return :broken }
+  if first == :kept or others.any(other => other.at(case) == :kept) { :kept } else { :not_assumed }
 }
 
 table missing_verdict(system: Verdict, existing: Verdict) -> Verdict {
@@ -155,4 +176,8 @@ table missing_verdict(system: Verdict, existing: Verdict) -> Verdict {
   :broken      | _            => :broken
   :kept        | :not_assumed => :broken  // The new part has to supply what an existing one assumes.
   :kept        | :kept        => :kept
+}
+
+spec fn Contract.verdict_in(self, space: Space, case: Int) -> Verdict {
+  @verdicts.get(projected(space, @space, case)) else :not_assumed
 }
