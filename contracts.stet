@@ -37,6 +37,14 @@ pub type Variable = spaces.Variable
 // What a contract says of one case. Where its assumption fails, it asks for nothing.
 pub type Verdict = not_assumed | kept | broken
 
+// Verdicts are ordered by what they ask of a part. `:not_assumed` asks nothing, `:kept` asks it to
+// cope with the case, and `:broken` asks it to prevent the case as well.
+table is_weaker(verdict: Verdict, than: Verdict) -> Bool {
+  :not_assumed | :kept or :broken => true
+  :kept        | :broken          => true
+  _            | _                => false
+}
+
 // What a component assumes of its surroundings, and what it promises in return.
 pub type Contract { pub readonly space: Space, verdicts: List<Verdict> }
   where verdicts.size == space.case_count

@@ -35,7 +35,7 @@ pub fn Contract.hiding(self, variables: [Str]) -> Contract fails UnknownVariable
   for case, verdict in @verdicts {
     // Each case so far meets the summary's verdict for it.
     invariant every done in 0..case {
-      fault_of(@verdicts[done], weakest[projection.exact(done)]) is none
+      not is_weaker(@verdicts[done], than: weakest[projection.exact(done)])
     }
 
     // And none is weaker than it has to be.
@@ -45,7 +45,7 @@ pub fn Contract.hiding(self, variables: [Str]) -> Contract fails UnknownVariable
     }
 
     at = projection.inner_case(case)
-    if fault_of(verdict, weakest[at]) is not none { weakest[at] = verdict }
+    if is_weaker(verdict, than: weakest[at]) { weakest[at] = verdict }
   }
 
   Contract { space, verdicts: weakest }
@@ -82,7 +82,7 @@ pub fn Contract.limited_to(self, variables: [Str]) -> Contract fails UnknownVari
   var strictest = List.filled(@verdicts.size, Verdict.not_assumed)
   for case, verdict in @verdicts {
     invariant every done in 0..case {
-      fault_of(strictest[spaces.offset(visible, done)], @verdicts[done]) is none
+      not is_weaker(strictest[spaces.offset(visible, done)], than: @verdicts[done])
     }
 
     invariant every at, so_far in strictest {
@@ -92,7 +92,7 @@ pub fn Contract.limited_to(self, variables: [Str]) -> Contract fails UnknownVari
     }
 
     first = spaces.first_alike(visible, case)
-    if fault_of(strictest[first], verdict) is not none { strictest[first] = verdict }
+    if is_weaker(strictest[first], than: verdict) { strictest[first] = verdict }
   }
 
   verdicts = List.filled_by(@verdicts.size, case => strictest[spaces.first_alike(visible, case)])
