@@ -460,15 +460,36 @@ internal fn Space.renamed(self, pairs: [(Str, Str)]) -> Space {
   Space(variables, max_cases: @case_count)
 }
 
-internal fn Space.without(self, names: [Str]) -> Space {
+// Returns the space of some of these variables. It doesn't call `Space.new`, since checking a long
+// list of values again can take longer than the work that the smaller space is for.
+internal fn Space.keeping(self, is_kept: fn(Str) -> Bool) -> Space {
   claim never panics
-  claim result.declared() == @declared().filter(variable => not names.has(variable.name))
+  claim result.declared() == @declared().filter(variable => is_kept(variable.name))
 
-  remaining = @variables().filter(variable => not names.has(variable.name))
-  proof some_variables_make_a_space(self, remaining)
-  Space(remaining, max_cases: @case_count) catch _ {
-    panic("some of a space's variables make a space")
+  var axes = List<Axis>(), case_count: Size = 1
+  for at, axis in @axes {
+    invariant 1 <= case_count <= stride_at(@axes, @case_count, at)
+    invariant axes.map(each => Variable { name: each.name, domain: each.domain })
+      == @declared()[..at].filter(variable => is_kept(variable.name))
+    invariant every place in 0..=axes.size {
+      stride_at(axes, case_count, place)
+        == if place == 0 { 1 } else { axes[place - 1].stride * axes[place - 1].size }
+    }
+
+    invariant axes.all_distinct(each => each.name)
+    invariant every kept in axes {
+      any done in 0..at {
+        @axes[done].name == kept.name and @axes[done].domain == kept.domain
+      }
+    }
+
+    if is_kept(axis.name) {
+      axes.push(Axis { ..axis, stride: case_count })
+      case_count *= axis.size
+    }
   }
+
+  Space { axes, case_count }
 }
 
 // Says whether two cases give the named variables the same values.
@@ -481,19 +502,4 @@ pub spec fn Space.agrees_on(self, names: [Str], a: Size, b: Size) -> Bool {
 // Says whether two cases give all the other variables the same values.
 pub spec fn Space.differs_only_in(self, names: [Str], a: Size, b: Size) -> Bool {
   every axis in @axes { names.has(axis.name) or axis.value_in(a) == axis.value_in(b) }
-}
-
-// What these variables add to a case's number.
-internal spec fn offset(axes: [Axis], case: Int) -> Int {
-  axes.sum(axis => case / axis.stride % axis.size * axis.stride)
-}
-
-// Returns the first case that gives these variables the same values as this case does. Two cases
-// look alike through those variables exactly when this is the same for both.
-internal fn first_alike(axes: [Axis], case: Size) -> Int {
-  proved require offset(axes, case) <= Int.max_value()
-  claim never panics
-  claim result == offset(axes, case)
-
-  axes.sum(axis => axis.position_in(case) * axis.stride)
 }

@@ -1,4 +1,7 @@
 // The calls that ignore some of a contract's variables: hiding, limiting and impossible cases.
+//
+// They all group cases in one way. The variables that remain make a smaller space, and two cases
+// look alike when a Projection takes them to the same case of that space.
 
 part of contracts
 
@@ -27,7 +30,7 @@ pub fn Contract.hiding(self, variables: [Str]) -> Contract fails UnknownVariable
   }
 
   @space.check_declared(variables)
-  space = @space.without(variables)
+  space = @space.keeping(name => not variables.has(name))
   projection = Projection(@space, space)
 
   // The hidden variables could have any values, so only the weakest verdict can be relied on.
@@ -44,6 +47,8 @@ pub fn Contract.hiding(self, variables: [Str]) -> Contract fails UnknownVariable
         or any done in 0..case { projection.exact(done) == at and @verdicts[done] == so_far }
     }
 
+    // Finding a case's group takes divisions, and `:broken` can't weaken anything.
+    if verdict == :broken { continue }
     at = projection.inner_case(case)
     if is_weaker(verdict, than: weakest[at]) { weakest[at] = verdict }
   }
@@ -75,27 +80,27 @@ pub fn Contract.limited_to(self, variables: [Str]) -> Contract fails UnknownVari
   }
 
   @space.check_declared(variables)
-  visible = @space.axes.filter(axis => variables.has(axis.name))
-  proof spaces.firsts_compare_the_named(@space, variables, visible)
+  visible = @space.keeping(name => variables.has(name))
+  projection = Projection(@space, visible)
+  proof joining.projecting_compares_the_named(@space, variables, visible)
 
   // The part can't tell cases that look alike apart, so the strictest verdict applies to them all.
-  var strictest = List.filled(@verdicts.size, Verdict.not_assumed)
+  var strictest = List.filled(visible.case_count, Verdict.not_assumed)
   for case, verdict in @verdicts {
     invariant every done in 0..case {
-      not is_weaker(strictest[spaces.offset(visible, done)], than: @verdicts[done])
+      not is_weaker(strictest[projection.exact(done)], than: @verdicts[done])
     }
 
     invariant every at, so_far in strictest {
-      so_far == :not_assumed or any done in 0..case {
-        spaces.offset(visible, done) == at and @verdicts[done] == so_far
-      }
+      so_far == :not_assumed
+        or any done in 0..case { projection.exact(done) == at and @verdicts[done] == so_far }
     }
 
-    first = spaces.first_alike(visible, case)
-    if is_weaker(strictest[first], than: verdict) { strictest[first] = verdict }
+    at = projection.inner_case(case)
+    if is_weaker(strictest[at], than: verdict) { strictest[at] = verdict }
   }
 
-  verdicts = List.filled_by(@verdicts.size, case => strictest[spaces.first_alike(visible, case)])
+  verdicts = List.filled_by(@verdicts.size, case => strictest[projection.inner_case(case)])
   Contract { space: @space, verdicts }
 }
 
@@ -123,23 +128,12 @@ pub fn Contract.impossible_case(self, outputs: [Str]) -> Case? fails UnknownVari
     every case in 0..@space.case_count { not @is_impossible(case, outputs) }
   }
 
-  @space.check_declared(outputs)
-  inputs = @space.axes.filter(axis => not outputs.has(axis.name))
-  proof spaces.firsts_compare_the_others(@space, outputs, inputs)
-
-  var has_answer = List.filled(@verdicts.size, false)
-  for case, verdict in @verdicts {
-    invariant every done in 0..case { @forbids(done) or has_answer[spaces.offset(inputs, done)] }
-    invariant every at, is_answered in has_answer {
-      not is_answered
-        or any done in 0..case { spaces.offset(inputs, done) == at and not @forbids(done) }
-    }
-
-    if verdict != :broken { has_answer[spaces.first_alike(inputs, case)] = true }
-  }
-
-  for case in 0..@verdicts.size {
-    if not has_answer[spaces.first_alike(inputs, case)] { return @space.case_at(case) }
+  // A summary forbids just the inputs that are forbidden whatever the hidden outputs are.
+  summary = @hiding(outputs)
+  proof joining.projecting_compares_the_others(@space, outputs, summary.space)
+  view = summary.view_from(@space)
+  for case in 0..@space.case_count {
+    if view.at(case) == :broken { return @space.case_at(case) }
   }
 
   none

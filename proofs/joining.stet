@@ -76,6 +76,61 @@ internal proof fn projecting_there_and_back(outer: Space, inner: Space) {
   projecting_to_itself_changes_nothing(inner)
 }
 
+// Two cases have the same projection exactly when they agree on the inner space's variables.
+proof fn projecting_groups_alike_cases(outer: Space, inner: Space) {
+  require includes(outer, inner)
+  claim every a in 0..outer.case_count {
+    every b in 0..outer.case_count {
+      (projected(outer, inner, a) == projected(outer, inner, b)) == every axis in outer.axes {
+        if inner.has(axis.name, axis.domain) { axis.value_in(a) == axis.value_in(b) }
+      }
+    }
+  } by {
+    projecting_keeps_positions(outer, inner, a)
+    projecting_keeps_positions(outer, inner, b)
+    spaces.values_match_positions(outer, a, b)
+    if every axis in inner.axes { position_for(outer, axis, a) == position_for(outer, axis, b) } {
+      spaces.all_positions_identify_a_case(
+        inner,
+        projected(outer, inner, a),
+        projected(outer, inner, b),
+      )
+    }
+  }
+}
+
+internal proof fn projecting_compares_the_named(outer: Space, names: [Str], inner: Space) {
+  require inner.declared() == outer.declared().filter(variable => names.has(variable.name))
+  claim includes(outer, inner)
+  claim every a in 0..outer.case_count {
+    every b in 0..outer.case_count {
+      outer.agrees_on(names, a, b) == (projected(outer, inner, a) == projected(outer, inner, b))
+    }
+  }
+
+  listed_variables_are_included(outer, inner)
+  prove every axis in outer.axes { inner.has(axis.name, axis.domain) == (names.has(axis.name)) }
+  projecting_groups_alike_cases(outer, inner)
+}
+
+internal proof fn projecting_compares_the_others(outer: Space, names: [Str], inner: Space) {
+  require inner.declared() == outer.declared().filter(variable => not names.has(variable.name))
+  claim includes(outer, inner)
+  claim every a in 0..outer.case_count {
+    every b in 0..outer.case_count {
+      outer.differs_only_in(names, a, b)
+        == (projected(outer, inner, a) == projected(outer, inner, b))
+    }
+  }
+
+  listed_variables_are_included(outer, inner)
+  prove every axis in outer.axes {
+    inner.has(axis.name, axis.domain) == (not names.has(axis.name))
+  }
+
+  projecting_groups_alike_cases(outer, inner)
+}
+
 // The joint space has all the variables, and any other space that has them all includes it.
 internal proof fn joint_space_is_the_least(joint: Space, given: [Space]) {
   require is_joint(joint, given)

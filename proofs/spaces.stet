@@ -8,113 +8,9 @@ spec fn look_alike(axes: [Axis], a: Size, b: Size) -> Bool {
   every axis in axes { axis.position_in(a) == axis.position_in(b) }
 }
 
-// Says whether each variable's stride is beyond all that the ones before it can add to a case's
-// number, and whether `limit` is beyond them all. Leaving some variables out keeps this true.
-spec fn are_digits(axes: [Axis], limit: Int) -> Bool {
-  last = axes.last() else return limit >= 1
-  last.stride * last.size <= limit and are_digits(axes[..axes.size - 1], last.stride)
-}
-
-proof fn first_axes_are_digits(space: Space, count: Int) {
-  require 0 <= count <= space.axes.size
-  claim are_digits(space.axes[..count], stride_at(space.axes, space.case_count, count))
-
-  if count > 0 { first_axes_are_digits(space, count - 1) }
-}
-
-proof fn some_digits_are_digits(axes: [Axis], limit: Int, is_kept: fn(Axis) -> Bool) {
-  require are_digits(axes, limit)
-  claim are_digits(axes.filter(is_kept), limit)
-
-  if axes.last() is some(last) {
-    some_digits_are_digits(axes[..axes.size - 1], last.stride, is_kept)
-  }
-}
-
-proof fn offset_is_in_range(axes: [Axis], limit: Int, case: Size) {
-  require are_digits(axes, limit)
-  claim 0 <= offset(axes, case) < limit
-
-  if axes.last() is some(last) {
-    before = axes[..axes.size - 1]
-    offset_is_in_range(before, last.stride, case)
-  }
-}
-
-proof fn firsts_are_cases(space: Space, is_chosen: fn(Axis) -> Bool) {
-  spec chosen = space.axes.filter(is_chosen)
-
-  claim every case in 0..space.case_count { 0 <= offset(chosen, case) < space.case_count } by {
-    first_axes_are_digits(space, space.axes.size)
-    some_digits_are_digits(space.axes, space.case_count, is_chosen)
-    offset_is_in_range(chosen, space.case_count, case)
-  }
-}
-
-proof fn only_alike_cases_share_their_first(axes: [Axis], limit: Int, a: Size, b: Size) {
-  require are_digits(axes, limit), offset(axes, a) == offset(axes, b)
-  claim look_alike(axes, a, b)
-
-  if axes.last() is some(last) {
-    before = axes[..axes.size - 1]
-
-    // The earlier variables add less than the last one's stride, so dividing an offset by that
-    // stride gives back the last one's position, and leaves the earlier ones' offset.
-    offset_is_in_range(before, last.stride, a)
-    offset_is_in_range(before, last.stride, b)
-    index_splits(last.position_in(a), offset(before, a), last.stride)
-    index_splits(last.position_in(b), offset(before, b), last.stride)
-    only_alike_cases_share_their_first(before, last.stride, a, b)
-  }
-}
-
-proof fn firsts_tell_cases_apart(space: Space, is_chosen: fn(Axis) -> Bool, a: Size, b: Size) {
-  spec chosen = space.axes.filter(is_chosen)
-
-  claim look_alike(chosen, a, b) == (offset(chosen, a) == offset(chosen, b))
-
-  first_axes_are_digits(space, space.axes.size)
-  some_digits_are_digits(space.axes, space.case_count, is_chosen)
-  if offset(chosen, a) == offset(chosen, b) {
-    only_alike_cases_share_their_first(chosen, space.case_count, a, b)
-  }
-}
-
-proof fn values_match_positions(space: Space, a: Size, b: Size) {
+internal proof fn values_match_positions(space: Space, a: Size, b: Size) {
   claim every axis in space.axes {
     (axis.value_in(a) == axis.value_in(b)) == (axis.position_in(a) == axis.position_in(b))
-  }
-}
-
-internal proof fn firsts_compare_the_named(space: Space, names: [Str], named: [Axis]) {
-  require named == space.axes.filter(axis => names.has(axis.name))
-  claim every case in 0..space.case_count { 0 <= offset(named, case) < space.case_count } by {
-    firsts_are_cases(space, axis => names.has(axis.name))
-  }
-
-  claim every a in 0..space.case_count {
-    every b in 0..space.case_count {
-      space.agrees_on(names, a, b) == (offset(named, a) == offset(named, b))
-    }
-  } by {
-    values_match_positions(space, a, b)
-    firsts_tell_cases_apart(space, axis => names.has(axis.name), a, b)
-  }
-}
-
-internal proof fn firsts_compare_the_others(space: Space, names: [Str], others: [Axis]) {
-  require others == space.axes.filter(axis => not names.has(axis.name))
-  claim every case in 0..space.case_count { 0 <= offset(others, case) < space.case_count } by {
-    firsts_are_cases(space, axis => not names.has(axis.name))
-  }
-
-  claim every a in 0..space.case_count {
-    every b in 0..space.case_count {
-      space.differs_only_in(names, a, b) == (offset(others, a) == offset(others, b))
-    }
-  } by {
-    values_match_positions(space, a, b)
-    firsts_tell_cases_apart(space, axis => not names.has(axis.name), a, b)
   }
 }
 
