@@ -460,17 +460,23 @@ internal fn Space.renamed(self, pairs: [(Str, Str)]) -> Space {
   Space(variables, max_cases: @case_count)
 }
 
-// Returns the space of some of these variables. It doesn't call `Space.new`, since checking a long
-// list of values again can take longer than the work that the smaller space is for.
-internal fn Space.keeping(self, is_kept: fn(Str) -> Bool) -> Space {
+internal type Selection = named | others
+
+// Returns the space of the named variables, or of all the others. It doesn't call `Space.new`,
+// since checking a long list of values again can take longer than the work that the smaller space
+// is for.
+internal fn Space.keeping(self, selection: Selection, names: [Str]) -> Space {
   claim never panics
-  claim result.declared() == @declared().filter(variable => is_kept(variable.name))
+  claim result.declared() == match selection {
+    :named => @declared().filter(variable => names.has(variable.name))
+    :others => @declared().filter(variable => not names.has(variable.name))
+  }
 
   var axes = List<Axis>(), case_count: Size = 1
   for at, axis in @axes {
     invariant 1 <= case_count <= stride_at(@axes, @case_count, at)
     invariant axes.map(each => Variable { name: each.name, domain: each.domain })
-      == @declared()[..at].filter(variable => is_kept(variable.name))
+      == @declared()[..at].filter(variable => names.has(variable.name) == (selection == :named))
     invariant every place in 0..=axes.size {
       stride_at(axes, case_count, place)
         == if place == 0 { 1 } else { axes[place - 1].stride * axes[place - 1].size }
@@ -483,7 +489,7 @@ internal fn Space.keeping(self, is_kept: fn(Str) -> Bool) -> Space {
       }
     }
 
-    if is_kept(axis.name) {
+    if names.has(axis.name) == (selection == :named) {
       axes.push(Axis { ..axis, stride: case_count })
       case_count *= axis.size
     }

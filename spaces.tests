@@ -123,7 +123,7 @@ test "the limit on cases is exact, and can be changed" {
 test "a space that's beyond the default limit can be renamed, or lose a variable" {
   large = Space([Variable.range("x", 1, 200_000_000)], max_cases: 200_000_000)
   expect Space(large.variables() + [Variable.flag("f")], max_cases: 400_000_000)
-      .keeping(name => name != "f")
+      .keeping(:others, ["f"])
     == large
   expect large.renamed([("x", "y")]).variables() == [Variable.range("y", 1, 200_000_000)]
 }

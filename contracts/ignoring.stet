@@ -30,7 +30,7 @@ pub fn Contract.hiding(self, variables: [Str]) -> Contract fails UnknownVariable
   }
 
   @space.check_declared(variables)
-  space = @space.keeping(name => not variables.has(name))
+  space = @space.keeping(:others, variables)
   projection = Projection(@space, space)
 
   // The hidden variables could have any values, so only the weakest verdict can be relied on.
@@ -80,7 +80,7 @@ pub fn Contract.limited_to(self, variables: [Str]) -> Contract fails UnknownVari
   }
 
   @space.check_declared(variables)
-  visible = @space.keeping(name => variables.has(name))
+  visible = @space.keeping(:named, variables)
   projection = Projection(@space, visible)
   proof joining.projecting_compares_the_named(@space, variables, visible)
 
