@@ -310,22 +310,6 @@ internal fn Case.text_without(self, names: [Text]) -> Text {
 
 internal fn Axis.value_in(self, case: Size) -> Value { @domain.value_at(@position_in(case)) }
 
-// Says whether the case with this number differs from this one only in the named variables.
-pub spec fn Case.varies_only(self, names: [Text], case: Size) -> Bool {
-  every axis in @space.axes {
-    names.has(axis.name) or axis.value_in(case) == axis.value_in(@number)
-  }
-}
-
-// The same, for the variable at `last` and for the named ones that come before it.
-pub spec fn Case.varies_up_to(self, last: Int, names: [Text], case: Size) -> Bool {
-  every at, axis in @space.axes {
-    at == last
-      or (at < last and names.has(axis.name))
-      or axis.value_in(case) == axis.value_in(@number)
-  }
-}
-
 internal fn Space.case_at(self, number: Size) -> Case {
   require number < @case_count
 
@@ -508,4 +492,14 @@ pub spec fn Space.agrees_on(self, names: [Str], a: Size, b: Size) -> Bool {
 // Says whether two cases give all the other variables the same values.
 pub spec fn Space.differs_only_in(self, names: [Str], a: Size, b: Size) -> Bool {
   every axis in @axes { names.has(axis.name) or axis.value_in(a) == axis.value_in(b) }
+}
+
+// Says whether the case with this number differs from this one only in the variable at `last`, and
+// in the named ones that come before it.
+pub spec fn Case.varies_up_to(self, last: Int, names: [Text], case: Size) -> Bool {
+  every at, axis in @space.axes {
+    at == last
+      or (at < last and names.has(axis.name))
+      or axis.value_in(case) == axis.value_in(@number)
+  }
 }

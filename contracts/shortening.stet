@@ -51,7 +51,9 @@ spec fn is_always_faulty<T: Table>(
   original: T,
 ) -> Bool {
   every case in 0..refusal.case.space.case_count {
-    if refusal.case.varies_only(names, case) { is_faulty(refusal, case, candidate, original) }
+    if refusal.case.space.differs_only_in(names, case, refusal.case.number) {
+      is_faulty(refusal, case, candidate, original)
+    }
   }
 }
 
@@ -79,7 +81,9 @@ fn keeps_fault<T: Table>(refusal: Refusal, names: [Text], candidate: T, original
   var case = 0
   while case < from.space.case_count {
     invariant case >= 0 and every done in 0..min(case, from.space.case_count) {
-      if from.varies_only(names, done) { is_faulty(refusal, done, candidate, original) }
+      if from.space.differs_only_in(names, done, from.number) {
+        is_faulty(refusal, done, candidate, original)
+      }
     }
 
     // Cases with other values are skipped. The last variable that differs gives the longest jump.

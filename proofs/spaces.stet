@@ -147,7 +147,7 @@ internal proof fn varying_keeps_the_other_positions(from: Case, names: [Text]) {
   spec space = from.space
 
   claim every case in 0..space.case_count {
-    from.varies_only(names, case) == every axis in space.axes {
+    from.space.differs_only_in(names, case, from.number) == every axis in space.axes {
       names.has(axis.name) or axis.position_in(case) == axis.position_in(from.number)
     }
   }
@@ -155,10 +155,12 @@ internal proof fn varying_keeps_the_other_positions(from: Case, names: [Text]) {
 
 internal proof fn varying_nothing_keeps_the_case(from: Case) {
   claim every case in 0..from.space.case_count {
-    if from.varies_only([], case) { case == from.number }
+    if from.space.differs_only_in([], case, from.number) { case == from.number }
   } by {
     values_match_positions(from.space, case, from.number)
-    if from.varies_only([], case) { all_positions_identify_a_case(from.space, case, from.number) }
+    if from.space.differs_only_in([], case, from.number) {
+      all_positions_identify_a_case(from.space, case, from.number)
+    }
   }
 }
 
@@ -170,7 +172,7 @@ internal proof fn varying_the_next(from: Case, at: Int, earlier: [Text], names: 
   require every later in at..space.axes.size { not earlier.has(space.axes[later].name) }
 
   claim every case in 0..space.case_count {
-    from.varies_up_to(at, earlier, case) == from.varies_only(names, case)
+    from.varies_up_to(at, earlier, case) == from.space.differs_only_in(names, case, from.number)
   }
 
   claim every done in 0..=at {
@@ -181,7 +183,8 @@ internal proof fn varying_the_next(from: Case, at: Int, earlier: [Text], names: 
 
   claim every case in 0..space.case_count {
     if space.axes[at].size == 1 {
-      from.varies_only(names, case) == from.varies_only(earlier, case)
+      from.space.differs_only_in(names, case, from.number)
+        == from.space.differs_only_in(earlier, case, from.number)
     }
   }
 }
