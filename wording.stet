@@ -1,6 +1,7 @@
 // Puts a set of cases in words, as a condition that the parser can read back.
 
 import ./covers { Block, Cover, Role }
+import ./runs { Run, Side }
 import ./spaces { Axis, Space, Value }
 
 // A run of this many neighboring numbers is written as a range, and never listed.
@@ -77,79 +78,65 @@ fn other_positions(axis: Axis, positions: [Size]) -> List<Size> {
   others
 }
 
-// Says that a variable has one of these values, which are some of its values but not all.
+// Says that a variable has one of these values, which are some of its values but not all. This is
+// the one place that chooses a form, and it takes the first that fits.
 fn value_test(axis: Axis, positions: [Size]) -> Text {
   name = axis.name
   if axis.domain is :flag {
     return if positions[0] == 1 { name } else { "not {name}" }
   }
 
+  // One value needs no list or range: `x == 3`.
   if positions.size == 1 { return list_test(name, values_at(axis, positions)) }
+
+  // Words have no order, so they're always listed: `mode in [idle, run]`, `mode != stop`.
   others = other_positions(axis, positions)
-  (chosen, excluded) = (numbers_at(axis, positions), numbers_at(axis, others))
-  if interval_test(name, chosen, excluded) is some(text) { return text }
-  if others is [only] { return "{name} != {axis.domain.value_at(only)}" }
+  if axis.domain is :words(_) { return shorter_list(axis, positions, others) }
 
-  if positions.size <= others.size {
-    if not has_long_run(chosen, excluded) { return list_test(name, values_at(axis, positions)) }
-  } else if not has_long_run(excluded, chosen) {
-    return "not {list_test(name, values_at(axis, others))}"
+  // One run is a range, however short it is: `2 <= x <= 3`, `x >= 2`.
+  (allowed, ruled_out) = runs.sides_of(numbers_at(axis, positions), numbers_at(axis, others))
+  if allowed.runs is [run] { return range_test(name, run) }
+
+  // One gap is written by its ends, unless `!=` can say it: `(x < 2 or x > 3)`.
+  if ruled_out.runs is [gap] and gap.size > 1 {
+    return "({name} < {gap.low} or {name} > {gap.high})"
   }
 
-  // With ranges, the side that has fewer values needn't have the shorter text.
-  allowed = runs_test(name, chosen, excluded)
-  ruled_out = "not {runs_test(name, excluded, chosen)}"
-  if ruled_out.size < allowed.size { ruled_out } else { allowed }
+  // The side with fewer values is listed, unless it has a long run: `x in [1, 5]`, `x != 3`.
+  listed = if positions.size <= others.size { allowed.runs[..] } else { ruled_out.runs[..] }
+  if not listed.any(is_long) { return shorter_list(axis, positions, others) }
+
+  // Long runs are ranges: `(x <= 4 or x == 9)`. Then either side may have the shorter text.
+  (positive, negative) = (runs_test(name, allowed), "not {runs_test(name, ruled_out)}")
+  if negative.size < positive.size { negative } else { positive }
 }
 
-fn has_long_run(numbers: [Int], others: [Int]) -> Bool {
-  numbers.size >= long_run and runs_of(numbers.sorted(), others).any(run => run.size >= long_run)
+// Lists the side with fewer values, or in a tie, the values that are allowed.
+fn shorter_list(axis: Axis, allowed: [Size], ruled_out: [Size]) -> Text {
+  name = axis.name
+  if allowed.size <= ruled_out.size { return list_test(name, values_at(axis, allowed)) }
+  if ruled_out is [only] { return "{name} != {axis.domain.value_at(only)}" }
+  "not {list_test(name, values_at(axis, ruled_out))}"
 }
 
-// Splits ascending numbers wherever one of the others lies between them.
-fn runs_of(numbers: [Int], others: [Int]) -> List<[Int]> {
-  from numbers
+fn is_long(run: Run) -> Bool { run.size >= long_run }
 
-  var follows_another = List.filled(numbers.size + 1, false)
-  for other in others {
-    follows_another[numbers.partition_point(number => number < other)] = true
+// Writes each long run as a range, and then lists the rest from low to high.
+fn runs_test(name: Str, side: Side) -> Text {
+  var tests = side.runs.filter(is_long).map(run => range_test(name, run))
+  rest = side.numbers.filter(number => not is_long(side.run_of(number))).sorted()
+  if not rest.is_empty() {
+    tests.push(list_test(name, rest.map(number => Value.number(number))))
   }
 
-  var runs = List<[Int]>(), start = 0
-  for end in 1..=numbers.size {
-    if end == numbers.size or follows_another[end] {
-      runs.push(numbers[start..end])
-      start = end
-    }
-  }
-
-  runs
-}
-
-// Writes each long run as a range, and lists the rest, as in `(1 <= x <= 9 or x in [12, 15])`.
-fn runs_test(name: Str, chosen: [Int], others: [Int]) -> Text {
-  least_other = others.min() else return "true"
-  greatest_other = others.max() else return "true"
-  ascending = chosen.sorted()
-  var tests = List<Text>(), rest = List<Value>()
-  for run in runs_of(ascending, others) {
-    if run.size < long_run {
-      for number in run { rest.push(:number(number)) }
-    } else {
-      (low, high) = (run[0], run[run.size - 1])
-      tests.push(range_test(name, low, high, high < least_other, low > greatest_other))
-    }
-  }
-
-  if not rest.is_empty() { tests.push(list_test(name, rest)) }
   parenthesized(tests.join(" or "), tests.size > 1)
 }
 
 // A bound is left out if the variable has no value beyond it.
-fn range_test(name: Str, low: Int, high: Int, is_lowest: Bool, is_highest: Bool) -> Text {
-  if is_lowest { return "{name} <= {high}" }
-  if is_highest { return "{name} >= {low}" }
-  "{low} <= {name} <= {high}"
+fn range_test(name: Str, run: Run) -> Text {
+  if run.is_lowest { return "{name} <= {run.high}" }
+  if run.is_highest { return "{name} >= {run.low}" }
+  "{run.low} <= {name} <= {run.high}"
 }
 
 fn list_test(name: Str, values: [Value]) -> Text {
@@ -161,28 +148,10 @@ fn values_at(axis: Axis, positions: [Size]) -> List<Value> {
   positions.map(position => axis.domain.value_at(position))
 }
 
-// This is empty unless the variable's values are numbers.
 fn numbers_at(axis: Axis, positions: [Size]) -> List<Int> {
-  positions.filter_map(position => {
-    :number(number) = axis.domain.value_at(position) else return none
-    number
-  })
-}
-
-// Returns none unless the chosen numbers are a single run, or all but a single run of several.
-fn interval_test(name: Str, chosen: [Int], others: [Int]) -> Text? {
-  if span(chosen, others) is some((low, high)) {
-    is_lowest = others.all(other => other > high)
-    return range_test(name, low, high, is_lowest, is_highest: others.all(other => other < low))
+  match axis.domain {
+    :range(low, _) => positions.map(position => low + position)
+    :numbers(numbers) => positions.map(position => numbers[position])
+    :flag | :words(_) => panic("only numbers have runs")
   }
-
-  (low, high) = try span(others, chosen)
-  if low < high { "({name} < {low} or {name} > {high})" } else { none }
-}
-
-// Returns the least and the greatest of some numbers, if none of the others lies between them.
-fn span(numbers: [Int], others: [Int]) -> (Int, Int)? {
-  low = try numbers.min()
-  high = try numbers.max()
-  if others.any(other => low < other < high) { none } else { (low, high) }
 }
