@@ -149,6 +149,9 @@ fn Parser.comparison(edit self) -> Operand {
   claim @input.remaining() <= old @input.remaining()
 
   var left = @sum(), links = List<Condition>()
+
+  // A link between two plain numbers is fine by itself, as in `1 < 2`, and is only a mistake in a
+  // longer chain. So it's held back until the chain ends, and any other mistake there comes first.
   var plain_link_start: Size? = none
   start = left.start
   if @eat_keyword("in") { return Operand { start, meaning: :truth(@membership(left)) } }

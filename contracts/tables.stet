@@ -3,7 +3,9 @@
 part of contracts
 
 // A verdict for each case of some space. Calls within one space read their contracts directly,
-// which is several times as fast as going through a View.
+// which is several times as fast as going through a View. A View that could skip its projection
+// would still take up to three times as long. So `combined` and `compare` each choose between the
+// two.
 trait Table {
   spec has_case(self, case: Int) -> Bool
   spec exact(self, case: Int) -> Verdict

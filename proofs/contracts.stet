@@ -1,4 +1,5 @@
-// Why it doesn't matter which space contracts are compared in, so long as it has their variables.
+// Lemmas for replacing. It doesn't matter which space two contracts are compared in, so long as it
+// has their variables, and the tables that are read there have the same faults as the contracts.
 
 part of contracts
 
@@ -28,7 +29,8 @@ proof fn refining_is_the_same_in_any_space(a: Contract, b: Contract, joint: Spac
   }
 }
 
-// Two tables have a fault in a case exactly when the contracts that they show do.
+// Two tables have a fault in a case exactly when the contracts that they show do. So the same
+// variables can be left out of a refusal.
 proof fn tables_show_the_same_faults<T: Table>(
   space: Space,
   candidate: Contract,

@@ -1,4 +1,6 @@
-// Why a projection keeps each variable's value, and why a joint space is the only one of its kind.
+// Lemmas about projections and joint spaces. A projection keeps each variable's value, stays in
+// range, and so groups the cases that look alike. A joint space is the least that includes the
+// given ones, whatever their order or grouping.
 
 part of joining
 

@@ -1,5 +1,8 @@
-// Why the numbering of cases tells them apart. The positions of some of a space's variables are
-// like some of a number's digits, and different digits never add up to the same offset.
+// Lemmas about spaces and their cases, in this order:
+// - A case is identified by its variables' values, as a number is by its digits.
+// - The cases number as many as the combinations of values, so fewer variables make fewer cases.
+// - A space is identified by its variables, so renaming back restores it.
+// - Which cases are reached by varying some variables, as shortening a refusal does.
 
 part of spaces
 
@@ -34,6 +37,14 @@ proof fn positions_identify_a_case(space: Space, count: Int, a: Size, b: Size) {
     dividing_twice(b, axis.stride, axis.size)
     positions_identify_a_case(space, count - 1, a, b)
   }
+}
+
+internal proof fn all_positions_identify_a_case(space: Space, a: Int, b: Int) {
+  require 0 <= a < space.case_count, 0 <= b < space.case_count
+  require every axis in space.axes { a / axis.stride % axis.size == b / axis.stride % axis.size }
+  claim a == b
+
+  positions_identify_a_case(space, space.axes.size, a, b)
 }
 
 internal proof fn values_identify_a_case(a: Case, b: Case) {
@@ -93,12 +104,11 @@ internal proof fn some_variables_make_a_space(space: Space, variables: [Variable
   fewer_variables_give_fewer_cases(variables, space.declared())
 }
 
-internal proof fn all_positions_identify_a_case(space: Space, a: Int, b: Int) {
-  require 0 <= a < space.case_count, 0 <= b < space.case_count
-  require every axis in space.axes { a / axis.stride % axis.size == b / axis.stride % axis.size }
-  claim a == b
+proof fn names_make_no_cases(a: [Variable], b: [Variable]) {
+  require a.size == b.size, every at in 0..a.size { a[at].domain == b[at].domain }
+  claim combinations(a) == combinations(b)
 
-  positions_identify_a_case(space, space.axes.size, a, b)
+  if a.size > 0 { names_make_no_cases(a[..a.size - 1], b[..b.size - 1]) }
 }
 
 internal proof fn variables_identify_a_space(a: Space, b: Space) {
@@ -108,13 +118,6 @@ internal proof fn variables_identify_a_space(a: Space, b: Space) {
   prove every at in 0..=a.axes.size {
     stride_at(a.axes, a.case_count, at) == stride_at(b.axes, b.case_count, at)
   }
-}
-
-proof fn names_make_no_cases(a: [Variable], b: [Variable]) {
-  require a.size == b.size, every at in 0..a.size { a[at].domain == b[at].domain }
-  claim combinations(a) == combinations(b)
-
-  if a.size > 0 { names_make_no_cases(a[..a.size - 1], b[..b.size - 1]) }
 }
 
 internal proof fn renaming_back_restores_the_variables(
