@@ -32,7 +32,6 @@ pub proof fn order_is_ignored(parts: [Contract], reordered: [Contract]) {
 
   prove every space in spaces_of(parts) { spaces_of(reordered).has(space) }
   prove every space in spaces_of(reordered) { spaces_of(parts).has(space) }
-  prove can_join(spaces_of(reordered))
 
   joining.joint_spaces_are_equal(
     compose(parts).space,
@@ -50,13 +49,13 @@ pub proof fn grouping_is_ignored(left: [Contract], right: [Contract], all: [Cont
 
   a = compose(left)
   b = compose(right)
-  prove spaces_of(all) == spaces_of(left) + spaces_of(right)
-  prove spaces_of([a, b]) == [a.space, b.space]
   joining.groups_can_be_joined(a.space, spaces_of(left), b.space, spaces_of(right))
   grouped = compose([a, b])
   whole = compose(all)
   joining.joining_in_groups(grouped.space, a.space, spaces_of(left), b.space, spaces_of(right))
   joining.joint_spaces_are_equal(grouped.space, spaces_of(all), whole.space, spaces_of(all))
+
+  // The whole's space has every part's variables, so both groups can be read in it.
   joining.joint_space_is_the_least(whole.space, spaces_of(all))
   composing_in(whole.space, left, a)
   composing_in(whole.space, right, b)

@@ -461,12 +461,6 @@ internal fn Space.keeping(self, selection: Selection, names: [Str]) -> Space {
     invariant 1 <= case_count <= stride_at(@axes, @case_count, at)
     invariant axes.map(each => Variable { name: each.name, domain: each.domain })
       == @declared()[..at].filter(variable => names.has(variable.name) == (selection == :named))
-    invariant every place in 0..=axes.size {
-      stride_at(axes, case_count, place)
-        == if place == 0 { 1 } else { axes[place - 1].stride * axes[place - 1].size }
-    }
-
-    invariant axes.all_distinct(each => each.name)
     invariant every kept in axes {
       any done in 0..at {
         @axes[done].name == kept.name and @axes[done].domain == kept.domain

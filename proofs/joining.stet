@@ -110,8 +110,8 @@ internal proof fn projecting_compares_the_named(outer: Space, names: [Str], inne
     }
   }
 
-  listed_variables_are_included(outer, inner)
-  prove every axis in outer.axes { inner.has(axis.name, axis.domain) == (names.has(axis.name)) }
+  prove every axis in outer.axes { inner.has(axis.name, axis.domain) == names.has(axis.name) }
+
   projecting_groups_alike_cases(outer, inner)
 }
 
@@ -125,7 +125,6 @@ internal proof fn projecting_compares_the_others(outer: Space, names: [Str], inn
     }
   }
 
-  listed_variables_are_included(outer, inner)
   prove every axis in outer.axes {
     inner.has(axis.name, axis.domain) == (not names.has(axis.name))
   }
