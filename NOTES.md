@@ -37,9 +37,6 @@ These are the ones that neither SPEC.md nor README.md gives.
   is reported first, and a mistake after it isn't.
 - A condition is refused if its parentheses nest 200 deep, if a number in it needs more than 64 bits,
   or if its arithmetic could overflow 128 bits, going by each variable's largest magnitude.
-- A case is one moment. Contracts say nothing about time or sequences.
-- A promise counts only where its assumption holds, so two wordings that differ only outside the
-  assumption are the same contract.
 
 **Combining**
 - Composing or merging an empty list fails with `NoContracts`. With no existing parts, the missing
@@ -57,14 +54,15 @@ These are the ones that neither SPEC.md nor README.md gives.
 - If a contract can't judge a case, it reports the first of its own variables that's missing or differs.
 - Renaming never renames a word, and its failure gives the name at fault. Two equal pairs count as
   giving a name twice.
-- Hiding a variable frees its words too. Renaming and hiding never refuse a space for its size.
+- Renaming and hiding never refuse a space for its size.
 
-**Refusals**
+**Refusals and impossible cases**
 - A case that has both faults counts only as assuming more. In choosing which variables the text
   leaves out, the other fault doesn't count as the same.
 - Two refusals are equal when they have the same fault and case, and leave out the same variables.
   One that a caller builds from just a fault and a case leaves out none. If a caller leaves them all
   out, its text says "every case".
+- `impossible_case` shows the first such case, counting with the first variable changing fastest.
 
 **Printing**
 - In a space with no variables, the case prints as "the case with no variables", in a refusal too.
