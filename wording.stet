@@ -55,7 +55,7 @@ fn as_rules(axes: [Axis], blocks: [Block]) -> Text {
     .join(" and ")
 }
 
-fn parenthesized(text: Str, is_needed: Bool) -> Text {
+fn parenthesized(take text: Text, is_needed: Bool) -> Text {
   if is_needed { "({text})" } else { text }
 }
 
@@ -70,6 +70,7 @@ fn limited_variables(axes: [Axis], block: Block) -> List<Size> {
 
 fn other_positions(axis: Axis, positions: [Size]) -> List<Size> {
   var is_listed = List.filled(axis.size, false), others = List<Size>()
+  others.reserve(axis.size - positions.size)
   for position in positions { is_listed[position] = true }
   for position in 0..axis.size {
     if not is_listed[position] { others.push(position) }
